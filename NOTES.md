@@ -1,0 +1,13 @@
+# Notes
+## Open questions
+- **Are two stores to one line kept in order?** SPEC.md doesn't say whether a write-back is atomic. We assume that it can tear at any byte, so data needs its flush and fence even if it shares a line with its flag. That may raise a false alarm for a machine whose lines are atomic, but it hides no bug.
+- **Which store to a flag is the commit?** The checker sees addresses and not values. We take the first store since the flag was last durable, because a store that was overwritten may have been written back first. So a counter that commits twice without becoming durable in between is reported, even if its first value was harmless. A store that became durable and was then overwritten is no longer judged, so each commit needs its own check.
+
+## Rules that must always hold
+1. My bytes are called durable only once their line was flushed after I stored them, and a fence followed. From then on they are.
+2. If I write bytes again, they aren't durable until they get a new flush and fence.
+3. An ordering passes only if no write-back timing can leave my flag in memory without my data. If none can, it passes.
+4. Every byte that fails a check is reported, with the right cause: a missing flush, a missing fence or a late flush.
+5. A flush is called redundant only if I can delete it without making anything less durable.
+6. Neighboring bytes with the same interval are kept as one range, so the shadow state doesn't grow with the size of a store.
+7. A call that's refused changes nothing.
