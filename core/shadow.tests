@@ -1,0 +1,76 @@
+import random
+
+fn Shadow.set(edit self, start: Size, end: Size, window: Window) {
+  @update(start, end, _ => window)
+}
+
+fn Shadow.pieces(self, start: Size, end: Size) -> List<Piece> {
+  var pieces = List<Piece>()
+  @each(start, end, piece => pieces.push(piece))
+  pieces
+}
+
+// The longest runs of equal windows, from a plain list with a window for each address.
+fn runs(windows: [Window], start: Size, end: Size) -> List<Piece> {
+  var pieces = List<Piece>()
+  for at in start..end {
+    if at > start and windows[at] == windows[at - 1] {
+      pieces[pieces.size - 1].end = at + 1
+    } else {
+      pieces.push(Piece { start: at, end: at + 1, window: windows[at] })
+    }
+  }
+
+  pieces
+}
+
+fn expect_sound_blocks(shadow: Shadow) {
+  for i, block in shadow.blocks {
+    expect block.start == block.ranges[0].start and block.ranges.size <= shadow.block_limit
+    expect i == shadow.blocks.size - 1 or block.ranges.size >= shadow.block_limit / 4
+  }
+}
+
+fn window(opens: Size) -> Window { Window { opens, closes: 9 } }
+
+test "a range is split by a different window, and merged again by an equal one" {
+  var shadow = Shadow.new(100)
+  shadow.set(10, 20, window(1))
+  expect shadow.pieces(5, 15) == [
+    Piece { start: 5, end: 10, window: untouched },
+    Piece { start: 10, end: 15, window: window(1) },
+  ]
+
+  shadow.set(10, 20, untouched)
+  expect shadow.range_count() == 1
+}
+
+test "thousands of ranges collapse into one block when they're overwritten" {
+  var shadow = Shadow.new(10_000)
+  for at in 0..10_000 by 2 { shadow.set(at, at + 1, window(1)) }
+  expect shadow.range_count() == 10_000
+
+  shadow.set(0, 10_000, window(2))
+  expect shadow.range_count() == 1 and shadow.blocks.size == 1
+}
+
+// The blocks are tiny and the windows few, so ranges often merge across a block's edge.
+test "it agrees with a list that has a window for each address" (seed: u32) {
+  size = 80
+  var rng = random.new(seed)
+  var shadow = Shadow.new(size, 4 + rng.below(10)), plain = List.filled(size, untouched)
+  for _ in 0..150 {
+    start = rng.below(size)
+    end = min(start + rng.below(if rng.chance(0.1) { size } else { 4 }), size)
+
+    // The new window depends on the old, which shows up an address that's changed twice.
+    step = rng.below(3)
+    shadow.update(start, end, piece => window((piece.window.opens + step) % 3))
+    for at in start..end { plain[at] = window((plain[at].opens + step) % 3) }
+
+    expect shadow.pieces(0, size) == runs(plain, 0, size)
+    expect shadow.pieces(start, end) == runs(plain, start, end)
+    expect shadow.range_count() == runs(plain, 0, size).size
+    expect_sound_blocks(shadow)
+  }
+}
