@@ -1,0 +1,85 @@
+fn Checker.persist(edit self, bytes: Span) {
+  @store(bytes)
+  @flush(bytes)
+  @fence()
+}
+
+const record = Span(0, 48)
+
+test "a store is durable only after a flush and then a fence" {
+  var checker = Checker(4096)
+  expect checker.is_durable(record)
+  checker.flush(record)
+  checker.store(record)
+  checker.fence()
+  expect not checker.is_durable(record)
+  checker.flush(record)
+  expect not checker.is_durable(record)
+  checker.fence()
+  expect checker.is_durable(record)
+}
+
+test "writing a byte again cancels the guarantee for that byte alone" {
+  var checker = Checker(4096)
+  checker.store(record)
+  checker.flush(record)
+  is_fenced = each(true, false)
+  if is_fenced { checker.fence() }
+  checker.store(Span(47, 1))
+  checker.fence()
+  expect checker.is_durable(Span(0, 47)) and not checker.is_durable(record)
+}
+
+test "a flush covers the whole of each line that it touches, and no other" {
+  var checker = Checker(200)
+  checker.store(Span(0, 200))
+  checker.flush(Span(64, 1))
+  checker.flush(Span(199, 1))
+  checker.flush(Span(130, 0))
+  checker.fence()
+  expect checker.intervals(Span(0, 200)) == [
+    Interval { bytes: Span(0, 64), after_fence: 0, by_fence: none },
+    Interval { bytes: Span(64, 64), after_fence: 0, by_fence: 1 },
+    Interval { bytes: Span(128, 64), after_fence: 0, by_fence: none },
+    Interval { bytes: Span(192, 8), after_fence: 0, by_fence: 1 },
+  ]
+}
+
+test "stores and flushes between two fences merge into one range, in any order" {
+  var checker = Checker(8192)
+  for i in 0..1024 {
+    word = Span(i * 389 % 1024 * 8, 8)
+    checker.store(word)
+    checker.flush(word)
+  }
+
+  expect checker.range_count() == 1
+}
+
+test "the largest memory can be written whole" {
+  everything = Span(0, 1 << 56)
+  var checker = Checker(1 << 56, each(1, 64, 1 << 56))
+  checker.persist(everything)
+  expect checker.is_durable(everything) and checker.range_count() == 1
+}
+
+test "a bad machine is refused" {
+  size = each(-1, (1 << 56) + 1)
+  expect Checker(size) fails Misuse.bad_memory_size(_)
+  line_size = each(0, -64, 48, 1 << 57, Int.min_value())
+  expect Checker(4096, line_size) fails Misuse.bad_line_size(_)
+}
+
+test "a span outside memory is refused, and changes nothing" {
+  (least, most) = (Int.min_value(), Int.max_value())
+  bytes =
+    each(Span(-1, 2), Span(8, -1), Span(90, 11), Span(101, 0), Span(most, most), Span(least, 1))
+  var checker = Checker(100)
+  checker.store(record)
+  before = copy checker
+  expect checker.store(bytes) fails :outside_memory(_)
+  expect checker.flush(bytes) fails :outside_memory(_)
+  expect checker.is_durable(bytes) fails :outside_memory(_)
+  expect checker.intervals(bytes) fails :outside_memory(_)
+  expect checker == before
+}
