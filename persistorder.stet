@@ -6,11 +6,15 @@
 
 pub module
 
+import ./core/finding { Fault, add_fault }
 import ./core/shadow { Shadow }
 import ./core/span { Bounds, LineSize }
 import ./core/window { Epoch, untouched }
 
 pub type Span = span.Span
+pub type Problem = finding.Problem
+pub type Finding = finding.Finding
+pub type Report = finding.Report
 
 // Why a call was refused. It has changed nothing.
 pub type Misuse = bad_memory_size(Int) | bad_line_size(Int) | outside_memory(Span)
@@ -34,7 +38,15 @@ pub data Interval {
 }
 
 // Follows one run on one memory, which starts with all of its bytes durable.
-pub type Checker { line_size: LineSize, shadow: Shadow, now: Epoch = 0 }
+pub type Checker {
+  line_size: LineSize,
+  shadow: Shadow,
+  now: Epoch = 0,
+  step: Size = 0,
+  current_mark: Text = "",
+  // What has been found so far.
+  pub readonly findings: List<Finding> = [],
+}
 
 pub fn Checker.new(memory_size: Int, line_size: Int = 64) -> Checker fails Misuse {
   size = Size.of(memory_size) else fail :bad_memory_size(memory_size)
@@ -47,6 +59,7 @@ pub fn Checker.new(memory_size: Int, line_size: Int = 64) -> Checker fails Misus
 // Records a write. Its bytes are no longer durable, but the rest of their line is unaffected.
 pub fn Checker.store(edit self, bytes: Span) fails Misuse {
   Bounds { start, end } = @bounds(bytes)
+  @step += 1
   now = @now
   @shadow.update(start, end, piece => piece.window.after_store(now))
 }
@@ -54,12 +67,34 @@ pub fn Checker.store(edit self, bytes: Span) fails Misuse {
 // Records a flush of every line that the bytes touch.
 pub fn Checker.flush(edit self, bytes: Span) fails Misuse {
   lines = @bounds(bytes).whole_lines(@line_size, @shadow.size)
+  @step += 1
   now = @now
   @shadow.update(lines.start, lines.end, piece => piece.window.after_flush(now))
 }
 
 // Records a fence, which completes every flush so far.
-pub fn Checker.fence(edit self) { @now += 1 }
+pub fn Checker.fence(edit self) {
+  @step += 1
+  @now += 1
+}
+
+// Names the part of the run that starts here, so that its findings can be traced to your code.
+pub fn Checker.mark(edit self, text: Str) {
+  @current_mark.clear()
+  @current_mark.add(text)
+}
+
+// Requires the bytes to be durable now. Returns whether they are, and reports those that aren't.
+pub fn Checker.check_durable(edit self, bytes: Span) -> ignorable Bool fails Misuse {
+  @report(@faults(@bounds(bytes)))
+}
+
+// Ends the run, and requires all that was stored to be durable.
+pub fn Checker.finish(take self) -> Report {
+  @mark("end of run")
+  _ = @report(@faults(Bounds { start: 0, end: @shadow.size }))
+  Report { findings: @findings }
+}
 
 // Says whether a power cut now would keep the latest contents of all of these bytes.
 pub fn Checker.is_durable(self, bytes: Span) -> Bool fails Misuse {
@@ -90,4 +125,24 @@ pub fn Checker.range_count(self) -> Size { @shadow.range_count() }
 
 fn Checker.bounds(self, bytes: Span) -> Bounds fails Misuse {
   Bounds.inside(@shadow.size, bytes) else fail :outside_memory(bytes)
+}
+
+fn Checker.faults(self, bytes: Bounds) -> List<Fault> {
+  var faults = List<Fault>()
+  @shadow.each(bytes.start, bytes.end, piece => {
+    problem = piece.window.problem(@now) else return
+    add_fault(edit faults, Fault { problem, start: piece.start, end: piece.end })
+  })
+
+  faults
+}
+
+// Returns true if there was nothing to report.
+fn Checker.report(edit self, faults: [Fault]) -> Bool {
+  for fault in faults {
+    bytes = Span.between(fault.start, fault.end)
+    @findings.push(Finding { problem: fault.problem, bytes, step: @step, mark: @current_mark })
+  }
+
+  faults.is_empty()
 }

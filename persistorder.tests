@@ -4,6 +4,10 @@ fn Checker.persist(edit self, bytes: Span) {
   @fence()
 }
 
+fn Checker.problems(self) -> List<(Problem, Span)> {
+  @findings.map(found => (found.problem, found.bytes))
+}
+
 const record = Span(0, 48)
 
 test "a store is durable only after a flush and then a fence" {
@@ -81,5 +85,41 @@ test "a span outside memory is refused, and changes nothing" {
   expect checker.flush(bytes) fails :outside_memory(_)
   expect checker.is_durable(bytes) fails :outside_memory(_)
   expect checker.intervals(bytes) fails :outside_memory(_)
+  expect checker.check_durable(bytes) fails :outside_memory(_)
   expect checker == before
+}
+
+test "a check names just the bytes that aren't durable, and says what each lacks" {
+  var checker = Checker(4096)
+  checker.persist(Span(0, 256))
+  checker.store(Span(10, 10))
+  checker.fence()
+  checker.store(Span(20, 60))
+  checker.flush(Span(64, 1))
+  expect checker.check_durable(Span(0, 10))
+  expect not checker.check_durable(Span(0, 256))
+  expect checker.problems() == [(:missing_flush, Span(10, 54)), (:missing_fence, Span(64, 16))]
+}
+
+test "the report says where each finding was made, and has what the run left behind" {
+  var checker = Checker(4096)
+  checker.store(record)
+  checker.check_durable(record)
+  checker.mark("deposit")
+  checker.flush(record)
+  checker.check_durable(record)
+  checker.fence()
+  checker.store(Span(4095, 1))
+  report = checker.finish()
+  expect not report.is_safe()
+  expect "{report}" == """
+    step 1: missing flush of 48 bytes at 0
+    step 2 (deposit): missing fence of 48 bytes at 0
+    step 4 (end of run): missing flush of 1 byte at 4095
+    """
+}
+
+test "a run that stores nothing is safe, even with no memory" {
+  report = Checker(each(0, 4096)).finish()
+  expect report.is_safe() and "{report}" == "no findings"
 }

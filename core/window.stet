@@ -3,6 +3,8 @@
 // Time is counted in epochs: the epoch is the number of fences so far. Only a fence orders
 // write-backs, so a finer clock would decide nothing more, and would keep ranges from merging.
 
+import ./finding { Problem }
+
 pub type Epoch = Size
 
 // Later than every epoch. It's a number and not a `none` so that a window is two words, and each
@@ -32,4 +34,9 @@ pub fn Window.after_store(self, now: Epoch) -> Window {
 // start the next epoch.
 pub fn Window.after_flush(self, now: Epoch) -> Window {
   if @needs_flush() { Window { opens: @opens, closes: now + 1 } } else { self }
+}
+
+// Says why the byte isn't durable, or returns none if it is.
+pub fn Window.problem(self, now: Epoch) -> Problem? {
+  if @is_durable(now) { none } else if @needs_flush() { :missing_flush } else { :missing_fence }
 }

@@ -1,0 +1,53 @@
+// What a checker reports.
+
+import ./span { Span }
+
+pub table Problem | description: Str {
+  // The bytes' line hasn't been flushed since they were last stored.
+  missing_flush   | "missing flush"
+  // It has been flushed, but no fence has followed.
+  missing_fence   | "missing fence"
+}
+
+pub data Finding {
+  problem: Problem,
+  bytes: Span,
+  // How many stores, flushes and fences had been recorded.
+  step: Size,
+  // The text that was last passed to `mark`.
+  mark: Text = "",
+}
+
+Finding is Shown {
+  fn text(self) -> Text {
+    mark = if @mark.is_empty() { "" } else { " ({@mark})" }
+    "step {@step}{mark}: {@problem.description} of {@bytes}"
+  }
+}
+
+// All that was found in a run, in the order of finding.
+pub data Report { findings: List<Finding> }
+
+// Says whether every requirement was met.
+pub fn Report.is_safe(self) -> Bool { @findings.is_empty() }
+
+Report is Shown {
+  fn text(self) -> Text {
+    if @findings.is_empty() { return "no findings" }
+    @findings.map(finding => "{finding}").join("\n")
+  }
+}
+
+// Bytes that one call has found fault with.
+pub data Fault { problem: Problem, start: Size, end: Size }
+
+// Adds a fault that lies above the others, and merges it with a neighbor that has its problem.
+pub fn add_fault(edit faults: List<Fault>, fault: Fault) {
+  if edit faults.last() is some(last)
+      and last.end == fault.start
+      and last.problem == fault.problem {
+    last.end = fault.end
+  } else {
+    faults.push(fault)
+  }
+}
