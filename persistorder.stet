@@ -9,7 +9,7 @@ pub module
 import ./core/finding { Fault, add_fault }
 import ./core/shadow { Shadow }
 import ./core/span { Bounds, LineSize }
-import ./core/window { Epoch, untouched }
+import ./core/window { Epoch, not_yet, untouched }
 
 pub type Span = span.Span
 pub type Problem = finding.Problem
@@ -17,7 +17,12 @@ pub type Finding = finding.Finding
 pub type Report = finding.Report
 
 // Why a call was refused. It has changed nothing.
-pub type Misuse = bad_memory_size(Int) | bad_line_size(Int) | outside_memory(Span)
+pub type Misuse =
+  | bad_memory_size(Int)
+  | bad_line_size(Int)
+  | outside_memory(Span)
+  | flag_never_stored(Span)
+  | flag_overlaps_data(Span)
 
 Misuse is Shown {
   fn text(self) -> Text {
@@ -25,6 +30,9 @@ Misuse is Shown {
       :bad_memory_size(size) => "the memory size must be from 0 to 2^56, and not {size}"
       :bad_line_size(size) => "the line size must be a power of two up to 2^56, and not {size}"
       :outside_memory(bytes) => "the span of {bytes} isn't inside memory"
+      :flag_never_stored(flag) => "the flag at {flag.at} must be stored before its order is checked"
+      :flag_overlaps_data(flag) =>
+        "the flag at {flag.at} overlaps the data that must come before it"
     }
   }
 }
@@ -86,13 +94,25 @@ pub fn Checker.mark(edit self, text: Str) {
 
 // Requires the bytes to be durable now. Returns whether they are, and reports those that aren't.
 pub fn Checker.check_durable(edit self, bytes: Span) -> ignorable Bool fails Misuse {
-  @report(@faults(@bounds(bytes)))
+  @report(@faults(@bounds(bytes), deadline: @now))
+}
+
+// Requires the latest contents of `data` to have been durable before any byte of `flag` could be.
+// Returns whether they were, and reports those that weren't. Call it after each commit, and before
+// the data or the flag is written again.
+pub fn Checker.check_order(edit self, data: Span, flag: Span) -> ignorable Bool fails Misuse {
+  (data_bounds, flag_bounds) = (@bounds(data), @bounds(flag))
+  if data_bounds.overlaps(flag_bounds) { fail :flag_overlaps_data(flag) }
+
+  // A check that came before its commit would otherwise pass, whatever the program did.
+  deadline = @first_opening(flag_bounds) else fail :flag_never_stored(flag)
+  @report(@faults(data_bounds, deadline), flag)
 }
 
 // Ends the run, and requires all that was stored to be durable.
 pub fn Checker.finish(take self) -> Report {
   @mark("end of run")
-  _ = @report(@faults(Bounds { start: 0, end: @shadow.size }))
+  _ = @report(@faults(Bounds { start: 0, end: @shadow.size }, deadline: @now))
   Report { findings: @findings }
 }
 
@@ -127,10 +147,18 @@ fn Checker.bounds(self, bytes: Span) -> Bounds fails Misuse {
   Bounds.inside(@shadow.size, bytes) else fail :outside_memory(bytes)
 }
 
-fn Checker.faults(self, bytes: Bounds) -> List<Fault> {
+// Returns the first epoch in which any of the bytes might have become durable, or none if they've
+// never been stored to.
+fn Checker.first_opening(self, bytes: Bounds) -> Epoch? {
+  var first = not_yet
+  @shadow.each(bytes.start, bytes.end, piece => { first = min(first, piece.window.opens) })
+  if first == not_yet { none } else { first }
+}
+
+fn Checker.faults(self, bytes: Bounds, deadline: Epoch) -> List<Fault> {
   var faults = List<Fault>()
   @shadow.each(bytes.start, bytes.end, piece => {
-    problem = piece.window.problem(@now) else return
+    problem = piece.window.problem(deadline, @now) else return
     add_fault(edit faults, Fault { problem, start: piece.start, end: piece.end })
   })
 
@@ -138,10 +166,16 @@ fn Checker.faults(self, bytes: Bounds) -> List<Fault> {
 }
 
 // Returns true if there was nothing to report.
-fn Checker.report(edit self, faults: [Fault]) -> Bool {
+fn Checker.report(edit self, faults: [Fault], flag: Span? = none) -> Bool {
   for fault in faults {
     bytes = Span.between(fault.start, fault.end)
-    @findings.push(Finding { problem: fault.problem, bytes, step: @step, mark: @current_mark })
+    @findings.push(Finding {
+      problem: fault.problem,
+      bytes,
+      flag,
+      step: @step,
+      mark: @current_mark,
+    })
   }
 
   faults.is_empty()

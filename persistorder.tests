@@ -9,6 +9,7 @@ fn Checker.problems(self) -> List<(Problem, Span)> {
 }
 
 const record = Span(0, 48)
+const flag = Span(1024, 8)
 
 test "a store is durable only after a flush and then a fence" {
   var checker = Checker(4096)
@@ -86,6 +87,8 @@ test "a span outside memory is refused, and changes nothing" {
   expect checker.is_durable(bytes) fails :outside_memory(_)
   expect checker.intervals(bytes) fails :outside_memory(_)
   expect checker.check_durable(bytes) fails :outside_memory(_)
+  expect checker.check_order(bytes, record) fails :outside_memory(_)
+  expect checker.check_order(record, bytes) fails :outside_memory(_)
   expect checker == before
 }
 
@@ -122,4 +125,72 @@ test "the report says where each finding was made, and has what the run left beh
 test "a run that stores nothing is safe, even with no memory" {
   report = Checker(each(0, 4096)).finish()
   expect report.is_safe() and "{report}" == "no findings"
+}
+
+// Runs steps in which D and F store the data and the flag, d and f flush them, and | is a fence.
+// Returns what's wrong with their order.
+fn order_problem(steps: Str) -> Problem? {
+  var checker = Checker(4096)
+  for step in steps.bytes {
+    match step {
+      'D' => checker.store(record)
+      'F' => checker.store(flag)
+      'd' => checker.flush(record)
+      'f' => checker.flush(flag)
+      else => checker.fence()
+    }
+  }
+
+  if checker.check_order(data: record, flag: flag) { return none }
+  checker.findings.last()?.problem
+}
+
+test order_problem {
+  "Dd|Ff|"    => none
+  "Dd|F"      => none
+  "F"         => none
+  "D|Ff|"     => :missing_flush
+  "dD|Ff|"    => :missing_flush
+  "DdF"       => :missing_fence
+  "D|dF"      => :missing_fence
+  "DdFf|"     => :late_flush
+  "DFdf|"     => :late_flush
+  "D|Ff|d|"   => :late_flush
+
+  // The data is written again.
+  "DdD|Ff|"   => :missing_flush
+  "Dd|Ff|D"   => :missing_flush
+  "Dd|Ff|Dd|" => :late_flush
+
+  // The flag is written again. Its first store still counts, unless it had become durable.
+  "FDd|Ff|"   => :late_flush
+  "Ff|Dd|Ff|" => none
+}
+
+test "sharing a line doesn't put the data before the flag" {
+  var checker = Checker(4096)
+  checker.store(record)
+  checker.persist(Span(48, 1))
+  expect not checker.check_order(data: record, flag: Span(48, 1))
+  expect "{checker.finish()}"
+    == "step 4: late flush of 48 bytes at 0, so the flag at 48 may be durable first"
+}
+
+test "the data has to come before every byte of the flag" {
+  var checker = Checker(4096)
+  checker.store(Span(each(1024, 1031), 1))
+  checker.persist(record)
+  checker.store(Span(1025, 6))
+  expect checker.check_order(data: record, flag: Span(1025, 6))
+  expect not checker.check_order(data: record, flag: flag)
+}
+
+test "an ordering that can't mean anything is refused, and changes nothing" {
+  var checker = Checker(4096)
+  checker.store(record)
+  before = copy checker
+  expect checker.check_order(record, flag) fails :flag_never_stored(_)
+  expect checker.check_order(record, Span(8, 0)) fails :flag_never_stored(_)
+  expect checker.check_order(record, Span(47, 8)) fails :flag_overlaps_data(_)
+  expect checker == before
 }

@@ -7,11 +7,16 @@ pub table Problem | description: Str {
   missing_flush   | "missing flush"
   // It has been flushed, but no fence has followed.
   missing_fence   | "missing fence"
+
+  // The bytes are durable now, but no fence came between their flush and the store to their flag.
+  late_flush      | "late flush"
 }
 
 pub data Finding {
   problem: Problem,
   bytes: Span,
+  // The flag that the bytes had to come before, if an ordering was being checked.
+  flag: Span? = none,
   // How many stores, flushes and fences had been recorded.
   step: Size,
   // The text that was last passed to `mark`.
@@ -21,7 +26,8 @@ pub data Finding {
 Finding is Shown {
   fn text(self) -> Text {
     mark = if @mark.is_empty() { "" } else { " ({@mark})" }
-    "step {@step}{mark}: {@problem.description} of {@bytes}"
+    harm = if @flag is some(flag) { ", so the flag at {flag.at} may be durable first" } else { "" }
+    "step {@step}{mark}: {@problem.description} of {@bytes}{harm}"
   }
 }
 

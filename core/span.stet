@@ -21,6 +21,10 @@ pub fn Bounds.inside(memory_size: Size, bytes: Span) -> Bounds? {
   Bounds { start: at, end: at + size }
 }
 
+pub fn Bounds.overlaps(self, other: Bounds) -> Bool {
+  max(@start, other.start) < min(@end, other.end)
+}
+
 pub type LineSize = Size where it.is_power_of_two()
 
 // Widens to whole lines. The last line is short if memory ends inside it.

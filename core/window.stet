@@ -36,7 +36,16 @@ pub fn Window.after_flush(self, now: Epoch) -> Window {
   if @needs_flush() { Window { opens: @opens, closes: now + 1 } } else { self }
 }
 
-// Says why the byte isn't durable, or returns none if it is.
-pub fn Window.problem(self, now: Epoch) -> Problem? {
-  if @is_durable(now) { none } else if @needs_flush() { :missing_flush } else { :missing_fence }
+// Says why the byte wasn't certain to be durable when epoch `deadline` began, or returns none if it
+// was. A flag that's stored in some epoch may be written back at once, so that's its data's
+// deadline.
+pub fn Window.problem(self, deadline: Epoch, now: Epoch) -> Problem? {
+  if @is_durable(deadline) { return none }
+  if @needs_flush() {
+    :missing_flush
+  } else if @is_durable(now) {
+    :late_flush
+  } else {
+    :missing_fence
+  }
 }
