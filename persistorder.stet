@@ -72,12 +72,26 @@ pub fn Checker.store(edit self, bytes: Span) fails Misuse {
   @shadow.update(start, end, piece => piece.window.after_store(now))
 }
 
-// Records a flush of every line that the bytes touch.
+// Records a flush of every line that the bytes touch, and reports those that didn't need it.
 pub fn Checker.flush(edit self, bytes: Span) fails Misuse {
   lines = @bounds(bytes).whole_lines(@line_size, @shadow.size)
   @step += 1
-  now = @now
-  @shadow.update(lines.start, lines.end, piece => piece.window.after_flush(now))
+  (now, line_size, memory_size) = (@now, @line_size, @shadow.size)
+
+  // The redundant lines are the gaps between those that needed the flush.
+  var gaps = List<Fault>(), gap_start = lines.start
+  @shadow.update(lines.start, lines.end, piece => {
+    if piece.window.needs_flush() {
+      needed = Bounds { start: piece.start, end: piece.end }.whole_lines(line_size, memory_size)
+      add_gap(edit gaps, gap_start, needed.start)
+      gap_start = needed.end
+    }
+
+    piece.window.after_flush(now)
+  })
+
+  add_gap(edit gaps, gap_start, lines.end)
+  _ = @report(gaps)
 }
 
 // Records a fence, which completes every flush so far.
@@ -163,6 +177,10 @@ fn Checker.faults(self, bytes: Bounds, deadline: Epoch) -> List<Fault> {
   })
 
   faults
+}
+
+fn add_gap(edit gaps: List<Fault>, start: Size, end: Size) {
+  if start < end { gaps.push(Fault { problem: :redundant_flush, start, end }) }
 }
 
 // Returns true if there was nothing to report.

@@ -194,3 +194,35 @@ test "an ordering that can't mean anything is refused, and changes nothing" {
   expect checker.check_order(record, Span(47, 8)) fails :flag_overlaps_data(_)
   expect checker == before
 }
+
+test "a flush is redundant if its line is untouched, already flushed or already durable" {
+  var checker = Checker(4096)
+  checker.flush(record)
+  checker.store(record)
+  checker.flush(record)
+  checker.flush(record)
+  checker.fence()
+  checker.flush(record)
+  expect checker.problems() == List.filled(3, (Problem.redundant_flush, Span(0, 64)))
+  expect checker.findings.map(found => found.step) == [1, 4, 6]
+  expect checker.finish().is_safe()
+}
+
+test "a wide flush is redundant for just the lines that had no store waiting" {
+  var checker = Checker(500)
+  for at in [70, 127, 300] { checker.store(Span(at, 1)) }
+  checker.flush(Span(1, 450))
+  expect checker.problems() == [
+    (:redundant_flush, Span(0, 64)),
+    (:redundant_flush, Span(128, 128)),
+    (:redundant_flush, Span(320, 180)),
+  ]
+}
+
+test "flushing a line again is needed after a store to any byte of it" {
+  var checker = Checker(4096)
+  checker.persist(record)
+  checker.store(Span(63, 1))
+  checker.flush(record)
+  expect checker.findings.is_empty()
+}

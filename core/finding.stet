@@ -10,6 +10,9 @@ pub table Problem | description: Str {
 
   // The bytes are durable now, but no fence came between their flush and the store to their flag.
   late_flush      | "late flush"
+
+  // These whole lines had no store that was waiting for a flush. That only wastes time.
+  redundant_flush | "redundant flush"
 }
 
 pub data Finding {
@@ -34,8 +37,10 @@ Finding is Shown {
 // All that was found in a run, in the order of finding.
 pub data Report { findings: List<Finding> }
 
-// Says whether every requirement was met.
-pub fn Report.is_safe(self) -> Bool { @findings.is_empty() }
+// Says whether every requirement was met. A redundant flush puts nothing at risk.
+pub fn Report.is_safe(self) -> Bool {
+  @findings.all(finding => finding.problem == :redundant_flush)
+}
 
 Report is Shown {
   fn text(self) -> Text {
