@@ -1,0 +1,73 @@
+// Runs long workloads on large memories, checks their results, and prints how long each took.
+
+import persistorder { Checker, Span }
+import random
+
+const entry_size = 56
+const slot_size = 64
+
+fn commit(edit checker: Checker, entry: Span, flag: Span) {
+  checker.store(Span(entry.at, 24))
+  checker.store(Span(entry.at + 24, entry.size - 24))
+  checker.flush(entry)
+  checker.fence()
+  checker.store(flag)
+  checker.flush(flag)
+  checker.fence()
+}
+
+// Each entry has its own flag. The journal starts again when its slots run out.
+fn journal(commits: Int, slots: Int) -> Bool {
+  var checker = Checker(slots * slot_size)
+  for n in 0..commits {
+    entry = Span(n % slots * slot_size, entry_size)
+    flag = Span(entry.at + entry_size, slot_size - entry_size)
+    commit(edit checker, entry, flag)
+    checker.check_order(entry, flag)
+  }
+
+  checker.range_count() == 2 * slots and checker.finish().findings.is_empty()
+}
+
+// One counter commits every entry so far, so each check covers all of them.
+fn counted_journal(commits: Int) -> Bool {
+  var checker = Checker((commits + 1) * slot_size)
+  counter = Span(0, 8)
+  for n in 1..=commits {
+    commit(edit checker, Span(n * slot_size, slot_size), counter)
+    checker.check_order(Span(slot_size, n * slot_size), counter)
+  }
+
+  checker.finish().findings.is_empty()
+}
+
+// No two stores are close, which is the worst case. One store over them all then merges them.
+fn scattered(stores: Int) -> Bool {
+  memory = Span(0, 1 << 50)
+  var checker = Checker(memory.size), rng = random.new(1)
+  for _ in 0..stores {
+    word = Span(rng.below(memory.size / 8) * 8, 8)
+    checker.store(word)
+    checker.flush(word)
+    checker.fence()
+  }
+
+  was_split = checker.range_count() == 2 * stores + 1 and checker.check_durable(memory)
+  checker.store(memory)
+  was_split and checker.range_count() == 1 and checker.finish().findings.size == 1
+}
+
+data WrongResult { workload: Text }
+
+fn timed(workload: Str, run: fn() -> Bool fails persistorder.Misuse) {
+  start = Clock.monotonic()
+  if not run() { fail WrongResult { workload } }
+  Console.print("{workload}: {(Clock.monotonic() - start).ms()} ms")
+}
+
+fn main() {
+  timed("5,000,000 commits to a ring of 1,024 slots", () => journal(5_000_000, 1024))
+  timed("5,000,000 commits to a growing journal", () => journal(5_000_000, 5_000_000))
+  timed("100,000 commits, each checked with all before it", () => counted_journal(100_000))
+  timed("1,000,000 scattered stores, each flushed and fenced", () => scattered(1_000_000))
+}
