@@ -169,10 +169,11 @@ fn Checker.first_opening(self, bytes: Bounds) -> Epoch? {
   if first == not_yet { none } else { first }
 }
 
-fn Checker.faults(self, bytes: Bounds, deadline: Epoch) -> List<Fault> {
+fn Checker.faults(edit self, bytes: Bounds, deadline: Epoch) -> List<Fault> {
   var faults = List<Fault>()
-  @shadow.each(bytes.start, bytes.end, piece => {
-    problem = piece.window.problem(deadline, @now) else return
+  now = @now
+  @shadow.each_open(bytes.start, bytes.end, deadline, piece => {
+    problem = piece.window.problem(deadline, now) else panic("an open window has a problem")
     add_fault(edit faults, Fault { problem, start: piece.start, end: piece.end })
   })
 

@@ -3,7 +3,7 @@
 // The ranges cover all of memory, so each needs only its start. They're kept in order in short
 // blocks, so that adding or removing one moves few others.
 
-import ./window { Window, untouched }
+import ./window { Bound, Epoch, Window, untouched }
 
 // The addresses from `start` up to `end`, which all have one window.
 pub data Piece { start: Size, end: Size, window: Window }
@@ -11,7 +11,12 @@ pub data Piece { start: Size, end: Size, window: Window }
 data Range { start: Size, window: Window }
 
 // A block is never empty. `start` repeats its first range's, so a search needn't look inside.
-data Block { start: Size, ranges: List<Range> }
+data Block {
+  start: Size,
+  ranges: List<Range>,
+  // No window here closes after this. It's worked out when needed, and forgotten after a change.
+  closed_by: Bound? = none,
+}
 
 data Position { block: Size, index: Size }
 
@@ -46,6 +51,39 @@ pub inline fn Shadow.each(self, start: Size, end: Size, visit: fn(Piece)) {
     position = @after(position) else panic("the ranges cover all of memory")
     at = until
   }
+}
+
+// Visits the pieces that weren't durable when epoch `deadline` began. It skips whole blocks that
+// have none, so checking a long journal again after each commit doesn't read all of its ranges.
+pub inline fn Shadow.each_open(
+  edit self,
+  start: Size,
+  end: Size,
+  deadline: Epoch,
+  visit: fn(Piece),
+) {
+  require start <= end <= @size
+
+  var block = @find_block(start), at = start
+  while at < end {
+    block_end = @blocks.get(block + 1)?.start else @size
+    is_whole = at == @blocks[block].start and block_end <= end
+    until = min(block_end, end)
+    if not is_whole or @blocks[block].latest_close() > deadline {
+      @each(at, until, piece => if not piece.window.is_durable(deadline) { visit(piece) })
+    }
+
+    block += 1
+    at = until
+  }
+}
+
+fn Block.latest_close(edit self) -> Bound {
+  if @closed_by is some(known) { return known }
+  var latest: Bound = 0
+  for range in @ranges { latest = max(latest, range.window.closes) }
+  @closed_by = latest
+  latest
 }
 
 // Gives each piece from `start` up to `end`, in order, the window that `change` returns for it.
@@ -86,9 +124,13 @@ fn Shadow.end_of(self, position: Position) -> Size {
 
 // Returns the position of the range that holds an address.
 fn Shadow.find(self, address: Size) -> Position {
-  block = find_near(@blocks, @recent.block, address, each => each.start)
+  block = @find_block(address)
   index = find_near(@blocks[block].ranges, @recent.index, address, each => each.start)
   Position { block, index }
+}
+
+fn Shadow.find_block(self, address: Size) -> Size {
+  find_near(@blocks, @recent.block, address, each => each.start)
 }
 
 // Returns the index of the last item that starts at or before the address. It tries `guess` and
@@ -104,6 +146,7 @@ inline fn find_near<T>(items: [T], guess: Size, address: Size, start_of: fn(T) -
 
 // Gives a different window to all or part of the range at a position.
 fn Shadow.overwrite(edit self, position: Position, piece: Piece) {
+  @blocks[position.block].closed_by = none
   range = @range(position)
   has_head = range.start < piece.start
   has_tail = piece.end < @end_of(position)
@@ -152,8 +195,10 @@ fn Shadow.rebalance(edit self, block: Size) {
   if @blocks[block].ranges.size < @block_limit / 4 {
     if block + 1 < @blocks.size {
       next = @blocks.remove(block + 1)
-      @blocks[block].ranges.append(next.ranges)
-      @blocks[block].start = @blocks[block].ranges[0].start
+      edit joined = @blocks[block]
+      joined.ranges.append(next.ranges)
+      joined.start = joined.ranges[0].start
+      joined.closed_by = none
     } else if @blocks[block].ranges.is_empty() {
       @blocks.remove(block)
       return

@@ -31,7 +31,7 @@ fn expect_sound_blocks(shadow: Shadow) {
   }
 }
 
-fn window(opens: Size) -> Window { Window { opens, closes: 9 } }
+fn window(opens: Size) -> Window { Window { opens, closes: opens + 1 } }
 
 test "a range is split by a different window, and merged again by an equal one" {
   var shadow = Shadow.new(100)
@@ -72,5 +72,11 @@ test "it agrees with a list that has a window for each address" (seed: u32) {
     expect shadow.pieces(start, end) == runs(plain, start, end)
     expect shadow.range_count() == runs(plain, 0, size).size
     expect_sound_blocks(shadow)
+
+    // This also fills in the blocks' summaries, which the next update mustn't leave stale.
+    (low, high, deadline) = (rng.below(10), size - rng.below(10), rng.below(4))
+    var open = List<Piece>()
+    shadow.each_open(low, high, deadline, piece => open.push(piece))
+    expect open == runs(plain, low, high).filter(piece => piece.window.closes > deadline)
   }
 }
