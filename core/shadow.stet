@@ -31,7 +31,7 @@ pub type Shadow {
   recent: Position = Position { block: 0, index: 0 },
 }
 
-pub fn Shadow.new(size: Size, block_limit: BlockLimit = 62) -> Shadow {
+pub fn Shadow.new(size: Size, block_limit: BlockLimit = 126) -> Shadow {
   whole = Range { start: 0, window: untouched }
   Shadow { size, block_limit, blocks: [Block { start: 0, ranges: [whole] }] }
 }
@@ -208,6 +208,7 @@ fn Shadow.rebalance(edit self, block: Size) {
   count = @blocks[block].ranges.size
   if count > @block_limit {
     ranges = @blocks[block].ranges.split_off(count / 2)
+    @blocks[block].ranges.shrink_to_fit()  // As a journal grows, this half won't be filled again.
     @blocks.insert(block + 1, Block { start: ranges[0].start, ranges })
   }
 }
