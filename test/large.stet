@@ -43,10 +43,11 @@ fn counted_journal(commits: Int) -> Bool {
 
 // No two stores are close, which is the worst case. One store over them all then merges them.
 fn scattered(stores: Int) -> Bool {
-  memory = Span(0, 1 << 50)
+  memory = Span(0, 1 << 56)
   var checker = Checker(memory.size), rng = random.new(1)
-  for _ in 0..stores {
-    word = Span(rng.below(memory.size / 8) * 8, 8)
+  for n in 0..stores {
+    // The low half of the address keeps any two words from touching.
+    word = Span((rng.below(1 << 28) << 28) + 16 * n + 8, 8)
     checker.store(word)
     checker.flush(word)
     checker.fence()
