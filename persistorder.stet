@@ -66,6 +66,9 @@ pub fn Checker.new(memory_size: Int, line_size: Int = 64) -> Checker fails Misus
 
 // Records a write. Its bytes are no longer durable, but the rest of their line is unaffected.
 pub fn Checker.store(edit self, bytes: Span) fails Misuse {
+  claim fails == not is_inside(bytes, old @shadow.size)
+  claim if fails { identical(self, old self) }
+
   Bounds { start, end } = @bounds(bytes)
   @step += 1
   now = @now
@@ -74,6 +77,9 @@ pub fn Checker.store(edit self, bytes: Span) fails Misuse {
 
 // Records a flush of every line that the bytes touch, and reports those that didn't need it.
 pub fn Checker.flush(edit self, bytes: Span) fails Misuse {
+  claim fails == not is_inside(bytes, old @shadow.size)
+  claim if fails { identical(self, old self) }
+
   lines = @bounds(bytes).whole_lines(@line_size, @shadow.size)
   @step += 1
   (now, line_size, memory_size) = (@now, @line_size, @shadow.size)
@@ -108,6 +114,9 @@ pub fn Checker.mark(edit self, text: Str) {
 
 // Requires the bytes to be durable now. Returns whether they are, and reports those that aren't.
 pub fn Checker.check_durable(edit self, bytes: Span) -> ignorable Bool fails Misuse {
+  claim fails == not is_inside(bytes, old @shadow.size)
+  claim if fails { identical(self, old self) }
+
   @report(@faults(@bounds(bytes), deadline: @now))
 }
 
@@ -115,6 +124,8 @@ pub fn Checker.check_durable(edit self, bytes: Span) -> ignorable Bool fails Mis
 // Returns whether they were, and reports those that weren't. Call it after each commit, and before
 // the data or the flag is written again.
 pub fn Checker.check_order(edit self, data: Span, flag: Span) -> ignorable Bool fails Misuse {
+  claim if fails { identical(self, old self) }
+
   (data_bounds, flag_bounds) = (@bounds(data), @bounds(flag))
   if data_bounds.overlaps(flag_bounds) { fail :flag_overlaps_data(flag) }
 
@@ -156,6 +167,10 @@ pub fn Checker.intervals(self, bytes: Span) -> List<Interval> fails Misuse {
 
 // The size of the shadow state: how many ranges it holds, including those never stored to.
 pub fn Checker.range_count(self) -> Size { @shadow.range_count() }
+
+spec fn is_inside(bytes: Span, memory_size: Int) -> Bool {
+  0 <= bytes.at <= bytes.at + bytes.size <= memory_size
+}
 
 fn Checker.bounds(self, bytes: Span) -> Bounds fails Misuse {
   Bounds.inside(@shadow.size, bytes) else fail :outside_memory(bytes)
