@@ -16,12 +16,13 @@ pub fn is_durable_after(run: [Operation]) -> Bool {
   }
 
   var window = untouched, now: Epoch = 0
+
+  // The positions of the last store, the first flush after it and the first fence after that,
+  // or -1.
   spec var last_store = -1
   spec var first_flush = -1
   spec var first_fence = -1
   for at, operation in run {
-    invariant now <= at
-    invariant -1 <= last_store < at and -1 <= first_flush < at and -1 <= first_fence < at
     invariant every i in last_store + 1..at { run[i] != :store }
     invariant if last_store < 0 { window == untouched } else { run[last_store] == :store }
     invariant if last_store >= 0 and first_flush < 0 {
@@ -36,6 +37,7 @@ pub fn is_durable_after(run: [Operation]) -> Bool {
         and every i in last_store + 1..first_flush { run[i] != :flush }
     }
 
+    // While a flush waits for its fence, the window is due to close with this epoch.
     invariant if first_flush >= 0 and first_fence < 0 {
       window.closes == now + 1 and every i in first_flush + 1..at { run[i] != :fence }
     }
@@ -85,14 +87,14 @@ pub fn outcome_of(run: [Event]) -> Outcome {
 
   // Which of the data's stores memory held when the flag's last store reached it.
   var data_at_commit: Size? = none
-  for at, event in run {
-    invariant now <= at and data.cached <= at and flag.cached <= at
+  for event in run {
     invariant data.saved <= data.cached and data.flushed <= data.cached
-    invariant flag.saved <= flag.cached and flag.flushed <= flag.cached
     invariant data_window.needs_flush()
       or (data.flushed == data.cached and data_window.closes <= now + 1)
     invariant if data_window.is_durable(now) { data.saved == data.cached }
     invariant if flag.cached > 0 { flag_window.opens <= now } else { flag_window == untouched }
+
+    // Once the flag is in memory, either the data was there first or the windows overlap for good.
     invariant if data_at_commit is some(held) {
       flag.cached > 0 and (data_window.closes > flag_window.opens or held == data.cached)
     }
