@@ -11,3 +11,13 @@
 5. A flush is called redundant only if I can delete it without making anything less durable.
 6. Neighboring bytes with the same interval are kept as one range, so the shadow state doesn't grow with the size of a store.
 7. A call that's refused changes nothing.
+
+## Other rules
+- Data that was never stored to passes any check, since memory starts out durable.
+- A flag's bytes that were never stored to are ignored. Its other bytes all count, however old their stores are, so a flag should span only what its commit writes.
+- Data that's written again after its flag fails the ordering. Once it's durable again, the cause is given as a late flush.
+- A flush is judged when it's made. It isn't reported later if a store cancels it.
+- An empty span is accepted anywhere up to the end of memory. Its store or flush counts as a step, and does nothing else.
+- If memory ends inside a line, its last line is short.
+- Within one call, neighboring bytes with the same problem make one finding. Each check reports for itself, so the same bytes may be reported again by a later one, or by `finish` under the mark "end of run".
+- An extra fence is never reported.

@@ -1,2 +1,80 @@
 # persistorder
-Watches stores, flushes and fences to simulated persistent memory, and reports data that might not be durable when its commit flag is.
+A Stet package that watches stores, flushes and fences to simulated persistent memory, and reports data that might not be durable when its commit flag is. One run covers every write-back timing, so there's no need to try crashes one at a time.
+
+Add it with `stet add PATH/TO/THIS/FOLDER local/persistorder`. Then tell a `Checker` what your firmware does to memory:
+
+```stet
+import local/persistorder { Checker, Span }
+
+fn main() -> u8 {
+  var memory = Checker(4096)
+  entry = Span(0, 96)  // 96 bytes at address 0.
+  committed = Span(128, 1)
+
+  memory.store(entry)
+  memory.flush(entry)
+  // The bug: memory.fence() belongs here.
+  memory.store(committed)
+  memory.flush(committed)
+  memory.fence()
+  memory.check_order(data: entry, flag: committed)
+
+  report = memory.finish()
+  Console.print("{report}")
+  if report.is_safe() { 0 } else { 1 }
+}
+```
+```text
+step 5: late flush of 96 bytes at 0, so the flag at 128 may be durable first
+```
+
+demo/main.stet tries five versions of a cash machine's journal. To see it, run `stet build demo/main.stet -o tmp/demo && tmp/demo`.
+
+## The machine
+A stored byte may be written back at any moment, with or without the rest of its line. It's durable once its line has been flushed and a fence has followed, and until it's written again. Memory starts out durable. The checker follows addresses, and doesn't keep the values that you store.
+
+| Call | What it does |
+|-|-|
+| `Checker(size, line_size: 64)` | Starts a run on up to 2^56 bytes. A line's size is a power of two. |
+| `store(span)`, `flush(span)`, `fence()` | Record an operation. A flush covers every line that the span touches. |
+| `check_order(data, flag)` | Requires the data's latest contents to have been durable before any byte of the flag could be. **Call it after each commit,** before the data or the flag is written again. |
+| `check_durable(span)` | Requires the bytes to be durable now. |
+| `mark(text)` | Labels the findings from here on. Each also has its step: the number of operations so far. |
+| `finish()` | Requires all that was stored to be durable, and returns the report. `findings` has those so far. |
+| `is_durable(span)`, `intervals(span)` | Say whether bytes are durable, and between which fences they might become so. They report nothing. |
+| `range_count()` | Returns the size of the shadow state. |
+
+Both checks also return whether they passed. A call fails with a `Misuse` if a span is outside memory, or if a flag overlaps its data or has never been stored to.
+
+| Finding | Meaning |
+|-|-|
+| `missing_flush` | The bytes' line hasn't been flushed since they were last stored. |
+| `missing_fence` | It has, but no fence has followed. |
+| `late_flush` | The bytes are durable now, but weren't yet when the flag was stored. |
+| `redundant_flush` | These lines had no store waiting for a flush. That wastes time, but the run is still safe. |
+
+## Speed
+Neighboring bytes with the same interval share one range of about 35 bytes, so a store's cost depends on how many ranges it meets and not on its size. A fence takes constant time. test/large.stet gave these times on one core, where a commit is seven operations and a check:
+
+| Workload | Ranges | Time |
+|-|-:|-:|
+| 5,000,000 commits to a ring of 1,024 slots | 2,048 | 0.7 s |
+| 5,000,000 commits to a growing journal | 10,000,000 | 0.8 s |
+| 100,000 commits, each checked with all before it | 100,000 | 0.2 s |
+| 1,000,000 scattered stores, each flushed and fenced | 2,000,000 | 0.9 s |
+
+Scattered stores slow down beyond that: ten times as many took 44 s.
+
+## What's proved, and what's tested
+Proved, for calls that return:
+- The rules for one byte call it durable exactly when its last store was followed by a flush and then a fence, in a run of any length.
+- If those rules pass a byte of data against a byte of flag, no write-back timing puts the flag's last store in memory before the data's.
+- `store`, `flush` and `check_durable` refuse exactly the spans that aren't inside memory. When they or `check_order` refuse a call, nothing changes.
+- Widening a span to whole lines gives just the lines that it touches.
+
+The rest is only tested, including applying those rules to whole spans, merging ranges, each finding's cause and extent, redundant flushes, and that a safe ordering passes:
+- Random runs are compared with a plain version, which reads the whole history again for each byte.
+- Every program of up to seven operations on a four-byte machine is compared with all of its write-back timings.
+- The merged ranges are compared with a list that has an entry for each address.
+
+Indexes and sums that aren't proved safe are checked at run time.
