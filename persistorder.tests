@@ -226,3 +226,50 @@ test "flushing a line again is needed after a store to any byte of it" {
   checker.flush(record)
   expect checker.findings.is_empty()
 }
+
+test "a store of any size covers just its own bytes" {
+  for size in 1..=4094 {
+    var checker = Checker(4096)
+    checker.store(Span(1, size))
+    expect checker.intervals(Span(0, 4096))
+      == [Interval { bytes: Span(1, size), after_fence: 0, by_fence: none }]
+  }
+}
+
+test "an empty store or flush counts as a step, and does nothing else" {
+  var checker = Checker(4096)
+  checker.store(record)
+  nothing = Span(each(0, 10, 4096), 0)
+  if each(true, false) { checker.store(nothing) } else { checker.flush(nothing) }
+  expect "{checker.finish()}" == "step 2 (end of run): missing flush of 48 bytes at 0"
+}
+
+test "a run whose only fault is a missing fence isn't safe" {
+  var checker = Checker(4096)
+  checker.store(record)
+  checker.flush(record)
+  report = checker.finish()
+  expect "{report}" == "step 2 (end of run): missing fence of 48 bytes at 0"
+  expect not report.is_safe()
+}
+
+test "a run that failed a check isn't safe, even if all is durable in the end" {
+  var checker = Checker(4096)
+  checker.flush(record)
+  checker.store(record)
+  if each(true, false) { checker.flush(record) }
+  expect not checker.check_durable(record)
+  checker.persist(record)
+  checker.flush(record)
+  expect checker.is_durable(Span(0, 4096)) and not checker.finish().is_safe()
+}
+
+fn refusal_text(misuse: Misuse) -> Text { "{misuse}" }
+
+test refusal_text {
+  :bad_memory_size(-1)         => "the memory size must be from 0 to 2^56, and not -1"
+  :bad_line_size(48)           => "the line size must be a power of two up to 2^56, and not 48"
+  :outside_memory(Span(8, -2)) => "the span of -2 bytes at 8 isn't inside memory"
+  :flag_never_stored(flag)     => "the flag at 1024 must be stored before its order is checked"
+  :flag_overlaps_data(flag)    => "the flag at 1024 overlaps the data that must come before it"
+}
