@@ -1,7 +1,7 @@
 // Compares the checker with a plain version, which keeps the whole run and reads it again for each
 // question about each byte. It has no windows, epochs or ranges.
 
-import persistorder { Checker, Interval, Problem, Span }
+import persistorder { Checker, Finding, Interval, Problem, Span }
 import random
 
 type Operation = store(Span) | flush(Span) | fence
@@ -13,7 +13,8 @@ fn addresses(bytes: Span) -> List<Int> { List.filled_by(bytes.size, i => bytes.a
 fn holds(bytes: Span, address: Int) -> Bool { bytes.at <= address < bytes.at + bytes.size }
 
 fn History.touches_line(self, bytes: Span, address: Int) -> Bool {
-  addresses(bytes).any(other => other / @line_size == address / @line_size)
+  last = bytes.at + bytes.size - 1
+  bytes.size > 0 and bytes.at / @line_size <= address / @line_size <= last / @line_size
 }
 
 // Says what a byte still lacked after the first `steps` operations.
@@ -46,19 +47,23 @@ fn History.order_problem(self, address: Int, commit: Int) -> Problem? {
 }
 
 fn History.is_redundant(self, flushed: Span, address: Int) -> Bool {
-  line = addresses(Span(0, @size)).filter(other => other / @line_size == address / @line_size)
-  @touches_line(flushed, address) and line.all(other => @lack_now(other) != :missing_flush)
+  line = Span(address / @line_size * @line_size, @line_size)
+  @touches_line(flushed, address)
+    and addresses(line).all(other => @lack_now(other) != :missing_flush)
 }
 
 fn History.fences(self, steps: Int) -> Int { @operations[..steps].count(step => step is :fence) }
 
 fn History.interval(self, address: Int) -> (Int, Int?)? {
   first = try @first_unsettled_store(address)
+  if @lack_now(address) is not none { return (@fences(first), none) }
   for steps in first + 1..=@operations.size {
-    if @lack(address, steps) is none { return (@fences(first), @fences(steps)) }
+    if @operations[steps - 1] is :fence and @lack(address, steps) is none {
+      return (@fences(first), @fences(steps))
+    }
   }
 
-  (@fences(first), none)
+  panic("only a fence makes a byte durable")
 }
 
 // Asks about each address, and gathers the longest runs that have the same answer.
@@ -76,89 +81,123 @@ fn runs<T: Equal + Copy + Owned>(bytes: Span, answer: fn(Int) -> T?) -> List<(T,
   found
 }
 
-fn random_span(edit rng: random.Rng, size: Int) -> Span {
-  at = rng.below(size + 1)
-  Span(at, min(rng.below(if rng.chance(0.3) { size + 1 } else { 5 }), size - at))
+// A checker and its plain version, which are given the same random calls.
+type Trial {
+  rng: random.Rng,
+  checker: Checker,
+  history: History,
+  mark: Text = "",
+  // What the checker should have found so far.
+  expected: List<Finding> = [],
 }
 
-// Makes one random call on both, and returns what the checker should have added to its findings.
-fn random_call(
-  edit rng: random.Rng,
-  edit checker: Checker,
-  edit history: History,
-) -> List<(Problem, Span)> {
-  bytes = random_span(edit rng, history.size)
-  match rng.below(10) {
-    0..=2 => {
-      checker.store(bytes)
-      history.operations.push(:store(bytes))
-      []
-    }
-    3..=5 => {
-      redundant = runs(Span(0, history.size), address => {
-        if history.is_redundant(bytes, address) { some(Problem.redundant_flush) } else { none }
-      })
+fn Trial.new(take rng: random.Rng, size: Int, line_size: Int) -> Trial {
+  Trial { rng, checker: Checker(size, line_size), history: History { size, line_size } }
+}
 
-      checker.flush(bytes)
-      history.operations.push(:flush(bytes))
-      redundant
-    }
-    6 | 7 => {
-      checker.fence()
-      history.operations.push(:fence)
-      []
-    }
-    8 => {
-      problems = runs(bytes, address => history.lack_now(address))
-      expect checker.is_durable(bytes) == problems.is_empty()
-      expect checker.check_durable(bytes) == problems.is_empty()
-      problems
-    }
-    else => check_order(edit checker, history, bytes, random_span(edit rng, history.size))
+fn Trial.random_span(edit self, wide_chance: F64) -> Span {
+  size = @history.size
+  at = @rng.below(size + 1)
+  Span(at, min(@rng.below(if @rng.chance(wide_chance) { size + 1 } else { 5 }), size - at))
+}
+
+fn Trial.expect_later(edit self, problems: [(Problem, Span)], flag: Span? = none) {
+  for (problem, bytes) in problems {
+    @expected.push(Finding { problem, bytes, flag, step: @history.operations.size, mark: @mark })
   }
 }
 
-fn check_order(
-  edit checker: Checker,
-  history: History,
-  data: Span,
-  flag: Span,
-) -> List<(Problem, Span)> {
+fn Trial.store(edit self, bytes: Span) {
+  @checker.store(bytes)
+  @history.operations.push(:store(bytes))
+}
+
+fn Trial.flush(edit self, bytes: Span) {
+  redundant = runs(Span(0, @history.size), address => {
+    if @history.is_redundant(bytes, address) { some(Problem.redundant_flush) } else { none }
+  })
+
+  @checker.flush(bytes)
+  @history.operations.push(:flush(bytes))
+  @expect_later(redundant)
+}
+
+fn Trial.fence(edit self) {
+  @checker.fence()
+  @history.operations.push(:fence)
+}
+
+fn Trial.check_durable(edit self, bytes: Span) {
+  problems = runs(bytes, address => @history.lack_now(address))
+  expect @checker.is_durable(bytes) == problems.is_empty()
+  expect @checker.check_durable(bytes) == problems.is_empty()
+  @expect_later(problems)
+}
+
+fn Trial.check_order(edit self, data: Span, flag: Span) {
   if addresses(flag).any(address => holds(data, address)) {
-    expect checker.check_order(data, flag) fails :flag_overlaps_data(_)
-    return []
+    expect @checker.check_order(data, flag) fails :flag_overlaps_data(_)
+    return
   }
 
   commit = addresses(flag)
-      .filter_map(address => history.first_unsettled_store(address))
+      .filter_map(address => @history.first_unsettled_store(address))
       .min() else {
-    expect checker.check_order(data, flag) fails :flag_never_stored(_)
-    return []
+    expect @checker.check_order(data, flag) fails :flag_never_stored(_)
+    return
   }
 
-  problems = runs(data, address => history.order_problem(address, commit))
-  expect checker.check_order(data, flag) == problems.is_empty()
-  problems
+  problems = runs(data, address => @history.order_problem(address, commit))
+  expect @checker.check_order(data, flag) == problems.is_empty()
+  @expect_later(problems, flag)
+}
+
+// A span is a few bytes long, or with the given chance, of any length.
+fn Trial.random_call(edit self, wide_chance: F64) {
+  bytes = @random_span(wide_chance)
+  match @rng.below(10) {
+    0..=2 => @store(bytes)
+    3..=5 => @flush(bytes)
+    6 | 7 => @fence()
+    8 => @check_durable(bytes)
+    else => @check_order(bytes, @random_span(wide_chance))
+  }
+
+  expect @checker.findings == @expected
+  if @rng.chance(0.1) {
+    @mark = "part {@rng.below(100)}"
+    @checker.mark(@mark)
+  }
+}
+
+fn Trial.finish(take self) {
+  // Just after a fence, ranges that look the same from outside have to be one range.
+  var fenced = copy self
+  fenced.fence()
+  memory = Span(0, @history.size)
+  for bytes in [memory, @random_span(1.0)] {
+    intervals = runs(bytes, address => fenced.history.interval(address))
+      .map((((after_fence, by_fence), part)) => Interval { bytes: part, after_fence, by_fence })
+
+    expect fenced.checker.intervals(bytes) == intervals
+  }
+
+  @expect_report()
+  fenced.expect_report()
+}
+
+fn Trial.expect_report(take self) {
+  @mark = "end of run"
+  @expect_later(runs(Span(0, @history.size), address => @history.lack_now(address)))
+  report = @checker.finish()
+  expect report.findings == @expected
+  expect report.is_safe() == @expected.all(found => found.problem == :redundant_flush)
 }
 
 test "the findings and intervals agree with a plain reading of the run" (seed: u32) {
   var rng = random.new(seed)
-  var history = History { size: 1 + rng.below(24), line_size: 1 << rng.below(4) }
-  var checker = Checker(history.size, history.line_size), expected = List<(Problem, Span)>()
-  for _ in 0..80 {
-    expected.append(random_call(edit rng, edit checker, edit history))
-    expect checker.findings.map(found => (found.problem, found.bytes)) == expected
-  }
-
-  // Just after a fence, ranges that look the same from outside have to be one range.
-  checker.fence()
-  history.operations.push(:fence)
-  memory = Span(0, history.size)
-  intervals = runs(memory, address => history.interval(address))
-    .map((((after_fence, by_fence), bytes)) => Interval { bytes, after_fence, by_fence })
-
-  expect checker.intervals(memory) == intervals
-
-  expected.append(runs(memory, address => history.lack_now(address)))
-  expect checker.finish().findings.map(found => (found.problem, found.bytes)) == expected
+  (size, line_size) = (1 + rng.below(24), 1 << rng.below(4))
+  var trial = Trial(rng, size, line_size)
+  for _ in 0..80 { trial.random_call(wide_chance: 0.3) }
+  trial.finish()
 }
