@@ -201,3 +201,32 @@ test "the findings and intervals agree with a plain reading of the run" (seed: u
   for _ in 0..80 { trial.random_call(wide_chance: 0.3) }
   trial.finish()
 }
+
+// A block of the shadow state holds at most 126 ranges, so these runs start with five or more.
+test "they still agree when the ranges fill many blocks" (seed: u32) {
+  set_time_limit(120s)
+  var rng = random.new(seed)
+  (size, line_size) = (2500 + rng.below(500), 1 << rng.below(5))
+  var trial = Trial(rng, size, line_size)
+  while trial.checker.range_count() <= 4 * 126 {
+    bytes = trial.random_span(wide_chance: 0.0)
+    trial.store(bytes)
+
+    // Most of it is made durable, so that there are whole blocks for a check to skip.
+    if trial.rng.chance(0.99) { trial.flush(bytes) }
+    if trial.rng.chance(0.3) { trial.fence() }
+  }
+
+  // Wide checks come between the changes, to catch a block whose summary has gone stale. The wide
+  // stores then merge the ranges again.
+  for wide_chance in [0.0, 0.2] {
+    for _ in 0..30 {
+      trial.random_call(wide_chance)
+      split = trial.rng.below(size - 8)
+      trial.check_order(Span(0, split), flag: Span(split, 8))
+      trial.check_durable(Span(split, size - split))
+    }
+  }
+
+  trial.finish()
+}
