@@ -55,6 +55,8 @@ pub type Checker {
   // What has been found so far.
   pub readonly findings: List<Finding> = [],
 }
+  // The ranges cover memory in order, and no two neighbors have the same window.
+  claim @shadow.is_sound()
 
 pub fn Checker.new(memory_size: Int, line_size: Int = 64) -> Checker fails Misuse {
   size = Size.of(memory_size) else fail :bad_memory_size(memory_size)

@@ -3,12 +3,10 @@
 // The ranges cover all of memory, so each needs only its start. They're kept in order in short
 // blocks, so that adding or removing one moves few others.
 
+part shadow_proofs
+
+import ./ranges as flat { Piece, Range, are_merged, end_in, is_part_of, overwritten, window_in }
 import ./window { Bound, Epoch, Window, untouched }
-
-// The addresses from `start` up to `end`, which all have one window.
-pub data Piece { start: Size, end: Size, window: Window }
-
-data Range { start: Size, window: Window }
 
 // A block is never empty. `start` repeats its first range's, so a search needn't look inside.
 data Block {
@@ -31,20 +29,52 @@ pub type Shadow {
   recent: Position = Position { block: 0, index: 0 },
 }
 
+// To the claims, the blocks are just one list of ranges.
+spec fn flattened(blocks: [Block]) -> [Range] { blocks.flat_map(block => block.ranges) }
+
+pub spec fn Shadow.ranges(self) -> [Range] { flattened(@blocks) }
+
+pub spec fn Shadow.window_at(self, address: Int) -> Window { window_in(@ranges(), address) }
+
+// Each public method relies on this, and keeps it true. The private ones break it for a while.
+pub spec fn Shadow.is_sound(self) -> Bool { are_merged(@ranges(), @size) and are_sound(@blocks) }
+
+spec fn Block.is_sound(self) -> Bool {
+  @ranges.size > 0 and @start == @ranges[0].start and @is_summed_up()
+}
+
+spec fn Block.is_summed_up(self) -> Bool {
+  if @closed_by is some(bound) {
+    every range in @ranges { range.window.closes <= bound }
+  } else {
+    true
+  }
+}
+
 pub fn Shadow.new(size: Size, block_limit: BlockLimit = 126) -> Shadow {
+  claim result.size == size and result.is_sound()
+  claim every address in 0..size { result.window_at(address) == untouched }
+
   whole = Range { start: 0, window: untouched }
   Shadow { size, block_limit, blocks: [Block { start: 0, ranges: [whole] }] }
 }
 
-pub fn Shadow.range_count(self) -> Size { @blocks.sum(block => block.ranges.size) }
+pub fn Shadow.range_count(self) -> Size {
+  claim result == @ranges().size
+
+  @blocks.sum(block => block.ranges.size)
+}
 
 // Visits the ranges from `start` up to `end` in order, cut to fit.
 pub inline fn Shadow.each(self, start: Size, end: Size, visit: fn(Piece)) {
   require start <= end <= @size
+  proved require @is_sound()
 
   if start == end { return }
   var position = @find(start), at = start
   loop {
+    invariant has(@blocks, position)
+
     until = min(@end_of(position), end)
     visit(Piece { start: at, end: until, window: @range(position).window })
     if until == end { return }
@@ -63,13 +93,16 @@ pub inline fn Shadow.each_open(
   visit: fn(Piece),
 ) {
   require start <= end <= @size
+  proved require @is_sound()
 
   var block = @find_block(start), at = start
   while at < end {
+    invariant @is_sound() and @size == old @size and @ranges() == (old self).ranges()
+
     block_end = @blocks.get(block + 1)?.start else @size
     is_whole = at == @blocks[block].start and block_end <= end
     until = min(block_end, end)
-    if not is_whole or @blocks[block].latest_close() > deadline {
+    if not is_whole or @latest_close(block) > deadline {
       @each(at, until, piece => if not piece.window.is_durable(deadline) { visit(piece) })
     }
 
@@ -78,25 +111,48 @@ pub inline fn Shadow.each_open(
   }
 }
 
-fn Block.latest_close(edit self) -> Bound {
-  if @closed_by is some(known) { return known }
+fn Shadow.latest_close(edit self, index: Size) -> Bound {
+  proved require are_sound(@blocks) and index < @blocks.size
+  claim are_sound(@blocks) and @ranges() == (old self).ranges() and @size == old @size
+
+  if @blocks[index].closed_by is some(known) { return known }
   var latest: Bound = 0
-  for range in @ranges { latest = max(latest, range.window.closes) }
-  @closed_by = latest
+  for at, range in @blocks[index].ranges {
+    invariant every i in 0..at { @blocks[index].ranges[i].window.closes <= latest }
+
+    latest = max(latest, range.window.closes)
+  }
+
+  spec before = @blocks
+  @blocks[index].closed_by = latest
+  proof one_block_changed(before, @blocks, index)
   latest
 }
 
 // Gives each piece from `start` up to `end`, in order, the window that `change` returns for it.
 pub inline fn Shadow.update(edit self, start: Size, end: Size, change: fn(Piece) -> Window) {
   require start <= end <= @size
+  proved require @is_sound()
 
   var at = start
   while at < end {
+    invariant @is_sound() and @size == old @size
+
     position = @find(at)
     @recent = position
     piece = Piece { start: at, end: min(@end_of(position), end), window: @range(position).window }
     window = change(piece)
-    if window != piece.window { @overwrite(position, Piece { ..piece, window }) }
+    if window != piece.window {
+      proof neighbors(@blocks, position)
+      proof flat.overwriting_keeps_them_merged(
+        @ranges(),
+        @size,
+        index_of(@blocks, position),
+        Piece { ..piece, window },
+      )
+      @overwrite(position, Piece { ..piece, window })
+    }
+
     at = piece.end
   }
 }
@@ -119,17 +175,32 @@ fn Shadow.before(self, position: Position) -> Position? {
 }
 
 fn Shadow.end_of(self, position: Position) -> Size {
+  proved require are_sound(@blocks) and has(@blocks, position)
+  claim result == end_in(@ranges(), @size, index_of(@blocks, position))
+
+  proof neighbors(@blocks, position)
   if @after(position) is some(next) { @range(next).start } else { @size }
 }
 
 // Returns the position of the range that holds an address.
 fn Shadow.find(self, address: Size) -> Position {
+  proved require @is_sound() and address < @size
+  claim has(@blocks, result)
+  claim 0 <= index_of(@blocks, result) < @ranges().size
+  claim @ranges()[index_of(@blocks, result)].start
+    <= address
+    < end_in(@ranges(), @size, index_of(@blocks, result))
+
   block = @find_block(address)
   index = find_near(@blocks[block].ranges, @recent.index, address, each => each.start)
+  proof neighbors(@blocks, Position { block, index })
   Position { block, index }
 }
 
 fn Shadow.find_block(self, address: Size) -> Size {
+  claim result < @blocks.size and @blocks[result].start <= address
+  claim result + 1 == @blocks.size or address < @blocks[result + 1].start
+
   find_near(@blocks, @recent.block, address, each => each.start)
 }
 
@@ -146,12 +217,25 @@ inline fn find_near<T>(items: [T], guess: Size, address: Size, start_of: fn(T) -
 
 // Gives a different window to all or part of the range at a position.
 fn Shadow.overwrite(edit self, position: Position, piece: Piece) {
+  spec index = index_of(old @blocks, position)
+  proved require are_sound(@blocks) and has(@blocks, position)
+  proved require is_part_of(piece, @ranges(), @size, index)
+  claim are_sound(@blocks) and @size == old @size
+  claim @ranges() == overwritten((old self).ranges(), @size, index, piece)
+
+  spec before = @blocks
+  spec was = @ranges()
+  proof neighbors(@blocks, position)
   @blocks[position.block].closed_by = none
+  proof one_block_changed(before, @blocks, position.block)
+  prove @ranges() == was and index_of(@blocks, position) == index
+  proof neighbors(@blocks, position)
   range = @range(position)
   has_head = range.start < piece.start
   has_tail = piece.end < @end_of(position)
   joins_previous =
     not has_head and @before(position) is some(previous) and @range(previous).window == piece.window
+  prove joins_previous == (not has_head and index > 0 and was[index - 1].window == piece.window)
 
   // The end comes first, since a change there leaves `position` where it is.
   if has_tail {
@@ -159,6 +243,7 @@ fn Shadow.overwrite(edit self, position: Position, piece: Piece) {
       // This is a run of stores or flushes that's moving up through memory.
       @range(position).start = piece.end
       if position.index == 0 { @blocks[position.block].start = piece.end }
+      proof one_block_changed(before, @blocks, position.block)
       return
     }
 
@@ -168,30 +253,59 @@ fn Shadow.overwrite(edit self, position: Position, piece: Piece) {
     if next.block != position.block { @rebalance(next.block) }
   }
 
+  prove index_of(@blocks, position) == index and has(@blocks, position) and are_sound(@blocks)
+  prove @blocks[position.block].closed_by is none
+  prove @ranges() == was[..index + 1] + flat.ranges_above(was, @size, index, piece)
+  spec halfway = @blocks
   if has_head {
     @insert_after(position, Range { start: piece.start, window: piece.window })
   } else if joins_previous {
     @remove(position)
   } else {
     @range(position).window = piece.window
+    proof one_block_changed(halfway, @blocks, position.block)
   }
 
+  prove @ranges() == overwritten(was, @size, index, piece)
   @rebalance(position.block)
 }
 
 fn Shadow.insert_after(edit self, position: Position, range: Range) {
+  spec was = flattened(old @blocks)
+  spec index = index_of(old @blocks, position)
+  proved require has(@blocks, position)
+  claim 0 <= index < was.size and @ranges() == was[..index + 1] + [range] + was[index + 1..]
+
+  spec before = @blocks
   @blocks[position.block].ranges.insert(position.index + 1, range)
+  proof one_block_changed(before, @blocks, position.block)
 }
 
 // The range's addresses pass to the one before it.
 fn Shadow.remove(edit self, position: Position) {
+  spec was = flattened(old @blocks)
+  spec index = index_of(old @blocks, position)
+  proved require has(@blocks, position)
+  claim 0 <= index < was.size and @ranges() == was[..index] + was[index + 1..]
+
+  spec before = @blocks
   edit block = @blocks[position.block]
   block.ranges.remove(position.index)
   if block.ranges.first() is some(first) { block.start = first.start }
+  proof one_block_changed(before, @blocks, position.block)
 }
 
 // Brings a block back within its limits, and leaves the blocks before it alone.
 fn Shadow.rebalance(edit self, block: Size) {
+  proved require block < @blocks.size
+  proved require every i, each in @blocks {
+    each.is_sound() or (i == block and each.ranges.size == 0)
+  }
+
+  claim are_sound(@blocks) and @ranges() == (old self).ranges() and @size == old @size
+  claim block <= @blocks.size and @blocks[..block] == (old @blocks)[..block]
+
+  spec given = @blocks
   if @blocks[block].ranges.size < @block_limit / 4 {
     if block + 1 < @blocks.size {
       next = @blocks.remove(block + 1)
@@ -199,16 +313,20 @@ fn Shadow.rebalance(edit self, block: Size) {
       joined.ranges.append(next.ranges)
       joined.start = joined.ranges[0].start
       joined.closed_by = none
+      proof joining_keeps_the_ranges(given, @blocks, block)
     } else if @blocks[block].ranges.is_empty() {
       @blocks.remove(block)
+      proof around_block(given, block)
       return
     }
   }
 
   count = @blocks[block].ranges.size
   if count > @block_limit {
+    spec whole = @blocks
     ranges = @blocks[block].ranges.split_off(count / 2)
     @blocks[block].ranges.shrink_to_fit()  // As a journal grows, this half won't be filled again.
     @blocks.insert(block + 1, Block { start: ranges[0].start, ranges })
+    proof joining_keeps_the_ranges(@blocks, whole, block)
   }
 }

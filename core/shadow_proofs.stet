@@ -1,0 +1,81 @@
+// How the blocks are related to the one list of ranges that they hold.
+
+part of shadow
+
+spec fn are_sound(blocks: [Block]) -> Bool {
+  every block in blocks { block.is_sound() }
+}
+
+spec fn has(blocks: [Block], position: Position) -> Bool {
+  position.block < blocks.size and position.index < blocks[position.block].ranges.size
+}
+
+// Where a position is in the whole list.
+spec fn index_of(blocks: [Block], position: Position) -> Int {
+  flattened(blocks[..min(position.block, blocks.size)]).size + position.index
+}
+
+proof fn around_block(blocks: [Block], block: Int) {
+  require 0 <= block < blocks.size
+  claim flattened(blocks[..block + 1]) == flattened(blocks[..block]) + blocks[block].ranges
+  claim flattened(blocks)
+    == flattened(blocks[..block]) + blocks[block].ranges + flattened(blocks[block + 1..])
+}
+
+proof fn one_block_changed(before: [Block], after: [Block], block: Int) {
+  require 0 <= block < before.size, after.size == before.size
+  require every i in 0..before.size { i == block or after[i] == before[i] }
+  claim after[..block] == before[..block]
+  claim flattened(before)
+    == flattened(before[..block]) + before[block].ranges + flattened(before[block + 1..])
+  claim flattened(after)
+    == flattened(before[..block]) + after[block].ranges + flattened(before[block + 1..])
+
+  around_block(before, block)
+  around_block(after, block)
+  prove after[..block] == before[..block] and after[block + 1..] == before[block + 1..]
+}
+
+proof fn joining_keeps_the_ranges(apart: [Block], joined: [Block], block: Int) {
+  require 0 <= block < joined.size, apart.size == joined.size + 1
+  require joined[..block] == apart[..block], joined[block + 1..] == apart[block + 2..]
+  require joined[block].ranges == apart[block].ranges + apart[block + 1].ranges
+  claim flattened(joined) == flattened(apart)
+
+  around_block(joined, block)
+  around_block(apart, block)
+  around_block(apart, block + 1)
+}
+
+// What's at a position in the whole list, and on each side of it.
+proof fn neighbors(blocks: [Block], position: Position) {
+  spec all = flattened(blocks)
+  spec at = index_of(blocks, position)
+  spec block = position.block
+  spec index = position.index
+
+  require are_sound(blocks), has(blocks, position)
+
+  claim 0 <= at < all.size and all[at] == blocks[block].ranges[index]
+  claim if index + 1 < blocks[block].ranges.size {
+    at + 1 < all.size and all[at + 1] == blocks[block].ranges[index + 1]
+  } else if block + 1 < blocks.size {
+    at + 1 < all.size
+      and all[at + 1] == blocks[block + 1].ranges[0]
+      and flattened(blocks[..block + 1]).size == at + 1
+  } else {
+    at + 1 == all.size
+  }
+
+  claim if index > 0 {
+    at > 0 and all[at - 1] == blocks[block].ranges[index - 1]
+  } else if block > 0 {
+    at > 0 and all[at - 1] == blocks[block - 1].ranges[blocks[block - 1].ranges.size - 1]
+  } else {
+    at == 0
+  }
+
+  around_block(blocks, block)
+  if block + 1 < blocks.size { around_block(blocks, block + 1) }
+  if block > 0 { around_block(blocks, block - 1) }
+}
