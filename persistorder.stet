@@ -8,8 +8,8 @@ pub module
 
 import ./core/finding { Fault, add_fault }
 import ./core/shadow { Shadow }
-import ./core/span { Bounds, LineSize }
-import ./core/window { Epoch, not_yet, untouched }
+import ./core/span { Bounds, LineSize, touches_line }
+import ./core/window { Epoch, Window, not_yet, untouched }
 
 pub type Span = span.Span
 pub type Problem = finding.Problem
@@ -57,8 +57,21 @@ pub type Checker {
 }
   // The ranges cover memory in order, and no two neighbors have the same window.
   claim @shadow.is_sound()
+  claim every pub method {
+    @size() == (old self).size() and @line_size == old @line_size
+  }
 
 pub fn Checker.new(memory_size: Int, line_size: Int = 64) -> Checker fails Misuse {
+  claim succeeds == (0 <= memory_size <= 1 << 56 and LineSize.of(line_size) is not none)
+  claim if succeeds {
+    result.size() == memory_size
+      and result.line_size == line_size
+      and result.now == 0
+      and result.step == 0
+      and result.findings.is_empty()
+      and every address in 0..memory_size { result.window_at(address) == untouched }
+  }
+
   size = Size.of(memory_size) else fail :bad_memory_size(memory_size)
   Checker {
     line_size: LineSize.of(line_size) else fail :bad_line_size(line_size),
@@ -68,19 +81,37 @@ pub fn Checker.new(memory_size: Int, line_size: Int = 64) -> Checker fails Misus
 
 // Records a write. Its bytes are no longer durable, but the rest of their line is unaffected.
 pub fn Checker.store(edit self, bytes: Span) fails Misuse {
-  claim fails == not is_inside(bytes, old @shadow.size)
+  claim fails == not is_inside(bytes, @size())
   claim if fails { identical(self, old self) }
+  claim if succeeds {
+    @step == old @step + 1 and @now == old @now and @findings == old @findings
+  }
+
+  claim if succeeds {
+    every address in 0..@size() {
+      was = (old self).window_at(address)
+      @window_at(address) == if bytes.holds(address) { was.after_store(@now) } else { was }
+    }
+  }
 
   Bounds { start, end } = @bounds(bytes)
   @step += 1
   now = @now
-  @shadow.update(start, end, piece => piece.window.after_store(now))
+  @shadow.update(start, end, window => window.after_store(now), _ => {})
 }
 
 // Records a flush of every line that the bytes touch, and reports those that didn't need it.
 pub fn Checker.flush(edit self, bytes: Span) fails Misuse {
-  claim fails == not is_inside(bytes, old @shadow.size)
+  claim fails == not is_inside(bytes, @size())
   claim if fails { identical(self, old self) }
+  claim if succeeds { @step == old @step + 1 and @now == old @now }
+  claim if succeeds {
+    every address in 0..@size() {
+      was = (old self).window_at(address)
+      is_flushed = touches_line(bytes.at, bytes.end(), address, @line_size)
+      @window_at(address) == if is_flushed { was.after_flush(@now) } else { was }
+    }
+  }
 
   lines = @bounds(bytes).whole_lines(@line_size, @shadow.size)
   @step += 1
@@ -88,15 +119,18 @@ pub fn Checker.flush(edit self, bytes: Span) fails Misuse {
 
   // The redundant lines are the gaps between those that needed the flush.
   var gaps = List<Fault>(), gap_start = lines.start
-  @shadow.update(lines.start, lines.end, piece => {
-    if piece.window.needs_flush() {
-      needed = Bounds { start: piece.start, end: piece.end }.whole_lines(line_size, memory_size)
-      add_gap(edit gaps, gap_start, needed.start)
-      gap_start = needed.end
-    }
-
-    piece.window.after_flush(now)
-  })
+  @shadow.update(
+    lines.start,
+    lines.end,
+    window => window.after_flush(now),
+    piece => {
+      if piece.window.needs_flush() {
+        needed = Bounds { start: piece.start, end: piece.end }.whole_lines(line_size, memory_size)
+        add_gap(edit gaps, gap_start, needed.start)
+        gap_start = needed.end
+      }
+    },
+  )
 
   add_gap(edit gaps, gap_start, lines.end)
   _ = @report(gaps)
@@ -104,6 +138,9 @@ pub fn Checker.flush(edit self, bytes: Span) fails Misuse {
 
 // Records a fence, which completes every flush so far.
 pub fn Checker.fence(edit self) {
+  claim @step == old @step + 1 and @now == old @now + 1
+  claim identical(self, Checker { ..old self, step: @step, now: @now })
+
   @step += 1
   @now += 1
 }
@@ -116,7 +153,7 @@ pub fn Checker.mark(edit self, text: Str) {
 
 // Requires the bytes to be durable now. Returns whether they are, and reports those that aren't.
 pub fn Checker.check_durable(edit self, bytes: Span) -> ignorable Bool fails Misuse {
-  claim fails == not is_inside(bytes, old @shadow.size)
+  claim fails == not is_inside(bytes, @size())
   claim if fails { identical(self, old self) }
 
   @report(@faults(@bounds(bytes), deadline: @now))
@@ -145,9 +182,26 @@ pub fn Checker.finish(take self) -> Report {
 
 // Says whether a power cut now would keep the latest contents of all of these bytes.
 pub fn Checker.is_durable(self, bytes: Span) -> Bool fails Misuse {
+  claim fails == not is_inside(bytes, @size())
+  claim if succeeds {
+    result == every address in bytes.at..bytes.end() { @window_at(address).is_durable(@now) }
+  }
+
   Bounds { start, end } = @bounds(bytes)
   var all_durable = true
-  @shadow.each(start, end, piece => if not piece.window.is_durable(@now) { all_durable = false })
+  spec var done = start
+  @shadow.each(start, end, piece => {
+    invariant if all_durable {
+      every address in start..done { @window_at(address).is_durable(@now) }
+    }
+
+    invariant all_durable or any address in start..end { not @window_at(address).is_durable(@now) }
+
+    prove done == piece.start and start <= done < end and @window_at(done) == piece.window
+    if not piece.window.is_durable(@now) { all_durable = false }
+    spec done = piece.end
+  })
+
   all_durable
 }
 
@@ -169,6 +223,10 @@ pub fn Checker.intervals(self, bytes: Span) -> List<Interval> fails Misuse {
 
 // The size of the shadow state: how many ranges it holds, including those never stored to.
 pub fn Checker.range_count(self) -> Size { @shadow.range_count() }
+
+internal spec fn Checker.size(self) -> Int { @shadow.size }
+
+internal spec fn Checker.window_at(self, address: Int) -> Window { @shadow.window_at(address) }
 
 spec fn is_inside(bytes: Span, memory_size: Int) -> Bool {
   0 <= bytes.at <= bytes.at + bytes.size <= memory_size

@@ -91,9 +91,10 @@ pub proof fn overwriting_changes_just_the_piece(
   size: Int,
   index: Int,
   piece: Piece,
-  address: Int,
 ) {
-  require are_merged(ranges, size), is_part_of(piece, ranges, size, index), 0 <= address < size
-  claim window_in(overwritten(ranges, size, index, piece), address)
-    == if piece.start <= address < piece.end { piece.window } else { window_in(ranges, address) }
+  require are_merged(ranges, size), is_part_of(piece, ranges, size, index)
+  claim every address in 0..size {
+    window_in(overwritten(ranges, size, index, piece), address)
+      == if piece.start <= address < piece.end { piece.window } else { window_in(ranges, address) }
+  }
 }

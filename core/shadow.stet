@@ -34,7 +34,15 @@ spec fn flattened(blocks: [Block]) -> [Range] { blocks.flat_map(block => block.r
 
 pub spec fn Shadow.ranges(self) -> [Range] { flattened(@blocks) }
 
-pub spec fn Shadow.window_at(self, address: Int) -> Window { window_in(@ranges(), address) }
+pub spec fn Shadow.window_at(self, address: Int) -> Window {
+  opaque
+  window_in(@ranges(), address)
+}
+
+// Whether all of the piece's addresses have its window.
+pub spec fn Shadow.has_piece(self, piece: Piece) -> Bool {
+  every address in piece.start..piece.end { @window_at(address) == piece.window }
+}
 
 // Each public method relies on this, and keeps it true. The private ones break it for a while.
 pub spec fn Shadow.is_sound(self) -> Bool { are_merged(@ranges(), @size) and are_sound(@blocks) }
@@ -73,13 +81,14 @@ pub inline fn Shadow.each(self, start: Size, end: Size, visit: fn(Piece)) {
   if start == end { return }
   var position = @find(start), at = start
   loop {
-    invariant has(@blocks, position)
+    invariant @holds(position, at) and at < end
 
-    until = min(@end_of(position), end)
-    visit(Piece { start: at, end: until, window: @range(position).window })
-    if until == end { return }
+    piece = @piece_at(position, at, end)
+    visit(piece)
+    if piece.end == end { return }
+    proof neighbors(@blocks, position)
     position = @after(position) else panic("the ranges cover all of memory")
-    at = until
+    at = piece.end
   }
 }
 
@@ -129,32 +138,85 @@ fn Shadow.latest_close(edit self, index: Size) -> Bound {
   latest
 }
 
-// Gives each piece from `start` up to `end`, in order, the window that `change` returns for it.
-pub inline fn Shadow.update(edit self, start: Size, end: Size, change: fn(Piece) -> Window) {
+// Gives each address from `start` up to `end` the window that `change` returns for its old one.
+// It visits each piece first, in order.
+pub inline fn Shadow.update(
+  edit self,
+  start: Size,
+  end: Size,
+  change: pure fn(Window) -> Window,
+  visit: fn(Piece),
+) {
   require start <= end <= @size
   proved require @is_sound()
+  claim @is_sound() and @size == old @size
+  claim every address in 0..@size {
+    @window_at(address)
+      == if start <= address < end {
+        change((old self).window_at(address))
+      } else {
+        (old self).window_at(address)
+      }
+  }
 
   var at = start
   while at < end {
     invariant @is_sound() and @size == old @size
+    invariant every address in 0..@size {
+      @window_at(address)
+        == if start <= address < at {
+          change((old self).window_at(address))
+        } else {
+          (old self).window_at(address)
+        }
+    }
 
     position = @find(at)
     @recent = position
-    piece = Piece { start: at, end: min(@end_of(position), end), window: @range(position).window }
-    window = change(piece)
-    if window != piece.window {
-      proof neighbors(@blocks, position)
-      proof flat.overwriting_keeps_them_merged(
-        @ranges(),
-        @size,
-        index_of(@blocks, position),
-        Piece { ..piece, window },
-      )
-      @overwrite(position, Piece { ..piece, window })
-    }
-
+    piece = @piece_at(position, at, end)
+    visit(piece)
+    window = change(piece.window)
+    prove every address in at..piece.end { (old self).window_at(address) == piece.window }
+    prove every address in at..piece.end { change((old self).window_at(address)) == window }
+    @set_piece(position, Piece { ..piece, window })
     at = piece.end
   }
+}
+
+// Returns the rest of the range at a position from address `at` on, cut off at `end`.
+fn Shadow.piece_at(self, position: Position, at: Size, end: Size) -> Piece {
+  proved require @is_sound() and @holds(position, at) and at < end
+  claim result.start == at
+    and result.end == min(end_in(@ranges(), @size, index_of(@blocks, position)), end)
+  claim at < result.end and @has_piece(result) and @window_at(at) == result.window
+
+  proof neighbors(@blocks, position)
+  proof flat.range_has_its_window(@ranges(), @size, index_of(@blocks, position))
+  Piece { start: at, end: min(@end_of(position), end), window: @range(position).window }
+}
+
+// Gives the piece's window to all or part of the range at a position.
+fn Shadow.set_piece(edit self, position: Position, piece: Piece) {
+  spec index = index_of(old @blocks, position)
+  proved require @is_sound()
+    and has(@blocks, position)
+    and is_part_of(piece, @ranges(), @size, index)
+  claim @is_sound() and @size == old @size
+  claim every address in 0..@size {
+    @window_at(address)
+      == if piece.start <= address < piece.end {
+        piece.window
+      } else {
+        (old self).window_at(address)
+      }
+  }
+
+  proof neighbors(@blocks, position)
+  proof flat.range_has_its_window(@ranges(), @size, index)
+  if piece.window == @range(position).window { return }
+  proof flat.overwriting_keeps_them_merged(@ranges(), @size, index, piece)
+  proof flat.overwriting_changes_just_the_piece(@ranges(), @size, index, piece)
+  @overwrite(position, piece)
 }
 
 fn Shadow.range(self, position: Position) -> edit Range {
@@ -185,11 +247,7 @@ fn Shadow.end_of(self, position: Position) -> Size {
 // Returns the position of the range that holds an address.
 fn Shadow.find(self, address: Size) -> Position {
   proved require @is_sound() and address < @size
-  claim has(@blocks, result)
-  claim 0 <= index_of(@blocks, result) < @ranges().size
-  claim @ranges()[index_of(@blocks, result)].start
-    <= address
-    < end_in(@ranges(), @size, index_of(@blocks, result))
+  claim @holds(result, address)
 
   block = @find_block(address)
   index = find_near(@blocks[block].ranges, @recent.index, address, each => each.start)

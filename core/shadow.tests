@@ -1,7 +1,7 @@
 import random
 
 fn Shadow.set(edit self, start: Size, end: Size, window: Window) {
-  @update(start, end, _ => window)
+  @update(start, end, _ => window, _ => {})
 }
 
 fn Shadow.pieces(self, start: Size, end: Size) -> List<Piece> {
@@ -65,7 +65,7 @@ test "it agrees with a list that has a window for each address" (seed: u32) {
 
     // The new window depends on the old, which shows up an address that's changed twice.
     step = rng.below(3)
-    shadow.update(start, end, piece => window((piece.window.opens + step) % 3))
+    shadow.update(start, end, was => window((was.opens + step) % 3), _ => {})
     for at in start..end { plain[at] = window((plain[at].opens + step) % 3) }
 
     expect shadow.pieces(0, size) == runs(plain, 0, size)

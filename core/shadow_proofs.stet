@@ -15,6 +15,14 @@ spec fn index_of(blocks: [Block], position: Position) -> Int {
   flattened(blocks[..min(position.block, blocks.size)]).size + position.index
 }
 
+// Whether the address is in the range at this position.
+spec fn Shadow.holds(self, position: Position, address: Int) -> Bool {
+  index = index_of(@blocks, position)
+  has(@blocks, position)
+    and 0 <= index < @ranges().size
+    and @ranges()[index].start <= address < end_in(@ranges(), @size, index)
+}
+
 proof fn around_block(blocks: [Block], block: Int) {
   require 0 <= block < blocks.size
   claim flattened(blocks[..block + 1]) == flattened(blocks[..block]) + blocks[block].ranges
