@@ -6,10 +6,10 @@
 
 pub module
 
-import ./core/finding { Fault, add_fault }
+import ./core/finding { Fault, add_fault, are_runs, faults_of, has_unsafe, problem_at }
 import ./core/shadow { Shadow }
 import ./core/span { Bounds, LineSize, touches_line }
-import ./core/window { Epoch, Window, not_yet, untouched }
+import ./core/window { Bound, Epoch, Window, not_yet, untouched }
 
 pub type Span = span.Span
 pub type Problem = finding.Problem
@@ -133,7 +133,7 @@ pub fn Checker.flush(edit self, bytes: Span) fails Misuse {
   )
 
   add_gap(edit gaps, gap_start, lines.end)
-  _ = @report(gaps)
+  @report(gaps)
 }
 
 // Records a fence, which completes every flush so far.
@@ -147,6 +147,9 @@ pub fn Checker.fence(edit self) {
 
 // Names the part of the run that starts here, so that its findings can be traced to your code.
 pub fn Checker.mark(edit self, text: Str) {
+  claim @current_mark == text
+    and identical(self, Checker { ..old self, current_mark: @current_mark })
+
   @current_mark.clear()
   @current_mark.add(text)
 }
@@ -155,28 +158,51 @@ pub fn Checker.mark(edit self, text: Str) {
 pub fn Checker.check_durable(edit self, bytes: Span) -> ignorable Bool fails Misuse {
   claim fails == not is_inside(bytes, @size())
   claim if fails { identical(self, old self) }
+  claim if succeeds {
+    @has_checked(old self, bytes, deadline: @now, flag: none, passed: result)
+  }
 
-  @report(@faults(@bounds(bytes), deadline: @now))
+  @check(@bounds(bytes), deadline: @now)
 }
 
 // Requires the latest contents of `data` to have been durable before any byte of `flag` could be.
 // Returns whether they were, and reports those that weren't. Call it after each commit, and before
 // the data or the flag is written again.
 pub fn Checker.check_order(edit self, data: Span, flag: Span) -> ignorable Bool fails Misuse {
+  spec opening = (old self).opening(flag.at, flag.end())
+  claim succeeds
+    == (is_inside(data, @size())
+      and is_inside(flag, @size())
+      and opening != not_yet
+      and every address: Int { not (data.holds(address) and flag.holds(address)) })
   claim if fails { identical(self, old self) }
+  claim if succeeds {
+    @has_checked(old self, data, deadline: Epoch(opening), flag, passed: result)
+  }
 
   (data_bounds, flag_bounds) = (@bounds(data), @bounds(flag))
+  spec later = max(data.at, flag.at)
+  prove if data_bounds.overlaps(flag_bounds) { data.holds(later) and flag.holds(later) }
   if data_bounds.overlaps(flag_bounds) { fail :flag_overlaps_data(flag) }
 
   // A check that came before its commit would otherwise pass, whatever the program did.
   deadline = @first_opening(flag_bounds) else fail :flag_never_stored(flag)
-  @report(@faults(data_bounds, deadline), flag)
+  @check(data_bounds, deadline, flag)
 }
 
 // Ends the run, and requires all that was stored to be durable.
 pub fn Checker.finish(take self) -> Report {
+  claim has_unsafe(result.findings)
+    == (has_unsafe(@findings)
+      or any address in 0..@size() { not @window_at(address).is_durable(@now) })
+  claim @findings.is_prefix_of(result.findings)
+  claim every address: Int {
+    problem_at(faults_of(result.findings[@findings.size..]), address)
+      == if 0 <= address < @size() { @window_at(address).problem(@now, @now) } else { none }
+  }
+
   @mark("end of run")
-  _ = @report(@faults(Bounds { start: 0, end: @shadow.size }, deadline: @now))
+  _ = @check(Bounds { start: 0, end: @shadow.size }, deadline: @now)
   Report { findings: @findings }
 }
 
@@ -228,6 +254,69 @@ internal spec fn Checker.size(self) -> Int { @shadow.size }
 
 internal spec fn Checker.window_at(self, address: Int) -> Window { @shadow.window_at(address) }
 
+// The first epoch in which any of these bytes might have become durable, or `not_yet`.
+internal spec fn Checker.opening(self, start: Int, end: Int) -> Bound {
+  decreases end - start
+  claim every address in start..end { result <= @window_at(address).opens }
+  claim result == not_yet or any address in start..end { result == @window_at(address).opens }
+
+  if end <= start { not_yet } else { min(@opening(start, end - 1), @window_at(end - 1).opens) }
+}
+
+// Whether nothing has happened to memory since `before`.
+internal spec fn Checker.is_same_run(self, before: Checker) -> Bool {
+  @now == before.now
+    and @step == before.step
+    and @size() == before.size()
+    and @line_size == before.line_size
+    and every address in 0..@size() { @window_at(address) == before.window_at(address) }
+}
+
+spec fn Checker.added_since(self, before: Checker) -> [Finding] {
+  @findings[min(before.findings.size, @findings.size)..]
+}
+
+// The problem that has been reported for an address since `before`, if any.
+internal spec fn Checker.reported(self, before: Checker, address: Int) -> Problem? {
+  problem_at(faults_of(@added_since(before)), address)
+}
+
+// Whether the earlier findings were kept, and the new ones are in order, merged and labeled.
+spec fn Checker.adds_findings(self, before: Checker, flag: Span?) -> Bool {
+  added = @added_since(before)
+  before.findings.is_prefix_of(@findings)
+    and are_runs(faults_of(added), 0, @size())
+    and @current_mark == before.current_mark
+    and every found in added {
+      found.flag == flag and found.step == @step and found.mark == @current_mark
+    }
+}
+
+// What a check does. It passes just if all the bytes were durable when epoch `deadline` began. It
+// reports each one that wasn't, and no other, and that makes the run unsafe.
+internal spec fn Checker.has_checked(
+  self,
+  before: Checker,
+  bytes: Span,
+  deadline: Epoch,
+  flag: Span?,
+  passed: Bool,
+) -> Bool {
+  @is_same_run(before)
+    and @adds_findings(before, flag)
+    and passed
+      == (every address in bytes.at..bytes.end() { before.window_at(address).is_durable(deadline) })
+    and has_unsafe(@findings) == (has_unsafe(before.findings) or not passed)
+    and every address: Int {
+      @reported(before, address)
+        == if bytes.holds(address) {
+          before.window_at(address).problem(deadline, @now)
+        } else {
+          none
+        }
+    }
+}
+
 spec fn is_inside(bytes: Span, memory_size: Int) -> Bool {
   0 <= bytes.at <= bytes.at + bytes.size <= memory_size
 }
@@ -239,38 +328,72 @@ fn Checker.bounds(self, bytes: Span) -> Bounds fails Misuse {
 // Returns the first epoch in which any of the bytes might have become durable, or none if they've
 // never been stored to.
 fn Checker.first_opening(self, bytes: Bounds) -> Epoch? {
+  proved require bytes.end <= @size()
+  spec opening = @opening(bytes.start, bytes.end)
+  claim if result is some(epoch) { epoch == opening } else { opening == not_yet }
+
   var first = not_yet
-  @shadow.each(bytes.start, bytes.end, piece => { first = min(first, piece.window.opens) })
+  spec var done = bytes.start
+  @shadow.each(bytes.start, bytes.end, piece => {
+    invariant first == @opening(bytes.start, done)
+
+    prove done == piece.start and bytes.start <= done and @window_at(done) == piece.window
+    first = min(first, piece.window.opens)
+    spec done = piece.end
+  })
+
   if first == not_yet { none } else { first }
 }
 
-fn Checker.faults(edit self, bytes: Bounds, deadline: Epoch) -> List<Fault> {
-  var faults = List<Fault>()
-  now = @now
-  @shadow.each_open(bytes.start, bytes.end, deadline, piece => {
-    problem = piece.window.problem(deadline, now) else panic("an open window has a problem")
-    add_fault(edit faults, Fault { problem, start: piece.start, end: piece.end })
-  })
+// Reports the bytes that weren't durable when epoch `deadline` began, or else returns true.
+fn Checker.check(edit self, bytes: Bounds, deadline: Epoch, flag: Span? = none) -> Bool {
+  proved require bytes.end <= @size()
+  claim @has_checked(old self, Span.between(bytes.start, bytes.end), deadline, flag, passed: result)
 
-  faults
+  faults = @shadow.faults(bytes.start, bytes.end, deadline, @now)
+  @report(faults, flag)
+  prove if faults.size > 0 {
+    problem_at(faults, faults[faults.size - 1].bytes.at) == faults[faults.size - 1].problem
+  }
+
+  prove if faults.size > 0 { has_unsafe(@findings) } by {
+    prove @findings[@findings.size - 1].problem == faults[faults.size - 1].problem
+  }
+
+  faults.is_empty()
 }
 
 fn add_gap(edit gaps: List<Fault>, start: Size, end: Size) {
-  if start < end { gaps.push(Fault { problem: :redundant_flush, start, end }) }
+  if start < end {
+    gaps.push(Fault { problem: :redundant_flush, bytes: Span.between(start, end) })
+  }
 }
 
-// Returns true if there was nothing to report.
-fn Checker.report(edit self, faults: [Fault], flag: Span? = none) -> Bool {
-  for fault in faults {
-    bytes = Span.between(fault.start, fault.end)
+fn Checker.report(edit self, faults: [Fault], flag: Span? = none) {
+  claim identical(self, Checker { ..old self, findings: @findings })
+  claim (old @findings).is_prefix_of(@findings) and faults_of(@added_since(old self)) == faults
+  claim @findings.size == old @findings.size + faults.size
+  claim every found in @added_since(old self) {
+    found.flag == flag and found.step == @step and found.mark == @current_mark
+  }
+
+  for at, fault in faults {
+    invariant @findings.size == old @findings.size + at and (old @findings).is_prefix_of(@findings)
+    invariant every i in 0..at {
+      found = @findings[old @findings.size + i]
+      found.problem == faults[i].problem
+        and found.bytes == faults[i].bytes
+        and found.flag == flag
+        and found.step == @step
+        and found.mark == @current_mark
+    }
+
     @findings.push(Finding {
       problem: fault.problem,
-      bytes,
+      bytes: fault.bytes,
       flag,
       step: @step,
       mark: @current_mark,
     })
   }
-
-  faults.is_empty()
 }

@@ -39,7 +39,15 @@ pub data Report { findings: List<Finding> }
 
 // Says whether every requirement was met. A redundant flush puts nothing at risk.
 pub fn Report.is_safe(self) -> Bool {
+  claim result == not has_unsafe(@findings)
+
   @findings.all(finding => finding.problem == :redundant_flush)
+}
+
+pub spec fn has_unsafe(findings: [Finding]) -> Bool {
+  any found in findings {
+    found.problem is :missing_flush | :missing_fence | :late_flush
+  }
 }
 
 Report is Shown {
@@ -50,15 +58,46 @@ Report is Shown {
 }
 
 // Bytes that one call has found fault with.
-pub data Fault { problem: Problem, start: Size, end: Size }
+pub data Fault { problem: Problem, bytes: Span }
+
+pub spec fn faults_of(findings: [Finding]) -> [Fault] {
+  findings.map(found => Fault { problem: found.problem, bytes: found.bytes })
+}
+
+// What the faults say of one address.
+pub spec fn problem_at(faults: [Fault], address: Int) -> Problem? {
+  last = try faults.last()
+  if last.bytes.holds(address) {
+    last.problem
+  } else {
+    problem_at(faults[..faults.size - 1], address)
+  }
+}
+
+// The faults are in order between these limits. None is empty, and none could be joined to the
+// next.
+pub spec fn are_runs(faults: [Fault], start: Int, end: Int) -> Bool {
+  (every fault in faults { start <= fault.bytes.at < fault.bytes.end() <= end })
+    and every i in 1..faults.size {
+      gap = faults[i].bytes.at - faults[i - 1].bytes.end()
+      gap > 0 or (gap == 0 and faults[i - 1].problem != faults[i].problem)
+    }
+}
 
 // Adds a fault that lies above the others, and merges it with a neighbor that has its problem.
-pub fn add_fault(edit faults: List<Fault>, fault: Fault) {
+pub fn add_fault(edit faults: List<Fault>, problem: Problem, start: Size, end: Size) {
+  proved require start < end and are_runs(faults, 0, start)
+  claim are_runs(faults, 0, end) and faults.size > 0
+  claim every address: Int {
+    problem_at(faults, address)
+      == if start <= address < end { some(problem) } else { problem_at(old faults, address) }
+  }
+
   if edit faults.last() is some(last)
-      and last.end == fault.start
-      and last.problem == fault.problem {
-    last.end = fault.end
+      and last.bytes.at + last.bytes.size == start
+      and last.problem == problem {
+    last.bytes.size += end - start
   } else {
-    faults.push(fault)
+    faults.push(Fault { problem, bytes: Span.between(start, end) })
   }
 }

@@ -5,6 +5,7 @@
 
 part shadow_proofs
 
+import ./finding { Fault, add_fault, are_runs, problem_at }
 import ./ranges as flat { Piece, Range, are_merged, end_in, is_part_of, overwritten, window_in }
 import ./window { Bound, Epoch, Window, untouched }
 
@@ -92,49 +93,102 @@ pub inline fn Shadow.each(self, start: Size, end: Size, visit: fn(Piece)) {
   }
 }
 
-// Visits the pieces that weren't durable when epoch `deadline` began. It skips whole blocks that
-// have none, so checking a long journal again after each commit doesn't read all of its ranges.
-pub inline fn Shadow.each_open(
+// Whether the faults name just the addresses from `start` up to `end` that weren't durable when
+// epoch `deadline` began, each with its problem.
+pub spec fn Shadow.has_faults(
+  self,
+  faults: [Fault],
+  start: Int,
+  end: Int,
+  deadline: Epoch,
+  now: Epoch,
+) -> Bool {
+  are_runs(faults, 0, end) and every address: Int {
+    problem_at(faults, address)
+      == if start <= address < end { @window_at(address).problem(deadline, now) } else { none }
+  }
+}
+
+// Lists what wasn't durable when epoch `deadline` began. It skips whole blocks that have no such
+// range, so checking a long journal again after each commit doesn't read all of its ranges.
+pub fn Shadow.faults(
   edit self,
   start: Size,
   end: Size,
   deadline: Epoch,
-  visit: fn(Piece),
-) {
+  now: Epoch,
+) -> List<Fault> {
   require start <= end <= @size
   proved require @is_sound()
+  claim @is_sound() and @size == old @size and @ranges() == (old self).ranges()
+  claim (old self).has_faults(result, start, end, deadline, now)
 
-  var block = @find_block(start), at = start
+  var faults = List<Fault>(), block = @find_block(start), at = start
   while at < end {
     invariant @is_sound() and @size == old @size and @ranges() == (old self).ranges()
+    invariant at == end
+      or (block < @blocks.size and @blocks[block].start <= at < block_end(@blocks, @size, block))
+    invariant start <= at <= end and (old self).has_faults(faults, start, at, deadline, now)
 
-    block_end = @blocks.get(block + 1)?.start else @size
-    is_whole = at == @blocks[block].start and block_end <= end
-    until = min(block_end, end)
-    if not is_whole or @latest_close(block) > deadline {
-      @each(at, until, piece => if not piece.window.is_durable(deadline) { visit(piece) })
+    next_start = @blocks.get(block + 1)?.start else @size
+    is_whole = at == @blocks[block].start and next_start <= end
+    until = min(next_start, end)
+    if not is_whole or not @is_closed_by(block, deadline) {
+      prove every address: Int { @window_at(address) == (old self).window_at(address) }
+      spec var done = at
+      @each(at, until, piece => {
+        invariant start <= done and (old self).has_faults(faults, start, done, deadline, now)
+
+        prove done == piece.start and (old self).has_piece(piece)
+        if piece.window.problem(deadline, now) is some(problem) {
+          add_fault(edit faults, problem, piece.start, piece.end)
+        }
+
+        spec done = piece.end
+      })
     }
 
+    proof block_bounds(self, block)
     block += 1
     at = until
   }
+
+  faults
 }
 
-fn Shadow.latest_close(edit self, index: Size) -> Bound {
-  proved require are_sound(@blocks) and index < @blocks.size
-  claim are_sound(@blocks) and @ranges() == (old self).ranges() and @size == old @size
+// Says whether a block's summary shows that all of its windows had closed by the deadline.
+fn Shadow.is_closed_by(edit self, index: Size, deadline: Epoch) -> Bool {
+  proved require @is_sound() and index < @blocks.size
+  claim @is_sound() and @ranges() == (old self).ranges() and @size == old @size
+  claim @blocks.size == old @blocks.size
+  claim every i in 0..@blocks.size { @blocks[i].start == (old @blocks)[i].start }
+  claim if result {
+    every address in @blocks[index].start..block_end(@blocks, @size, index) {
+      (old self).window_at(address).is_durable(deadline)
+    }
+  }
 
-  if @blocks[index].closed_by is some(known) { return known }
+  spec before = self
+  latest = @blocks[index].latest_close()
+  proof one_block_changed(before.blocks, @blocks, index)
+  proof block_closes_by(before, index, latest)
+  latest <= deadline
+}
+
+fn Block.latest_close(edit self) -> Bound {
+  proved require @is_sound()
+  claim @is_sound() and @ranges == old @ranges and @start == old @start
+  claim every range in @ranges { range.window.closes <= result }
+
+  if @closed_by is some(known) { return known }
   var latest: Bound = 0
-  for at, range in @blocks[index].ranges {
-    invariant every i in 0..at { @blocks[index].ranges[i].window.closes <= latest }
+  for at, range in @ranges {
+    invariant every i in 0..at { @ranges[i].window.closes <= latest }
 
     latest = max(latest, range.window.closes)
   }
 
-  spec before = @blocks
-  @blocks[index].closed_by = latest
-  proof one_block_changed(before, @blocks, index)
+  @closed_by = latest
   latest
 }
 

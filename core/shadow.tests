@@ -1,4 +1,5 @@
 import random
+import ./finding { Problem }
 
 fn Shadow.set(edit self, start: Size, end: Size, window: Window) {
   @update(start, end, _ => window, _ => {})
@@ -75,8 +76,17 @@ test "it agrees with a list that has a window for each address" (seed: u32) {
 
     // This also fills in the blocks' summaries, which the next update mustn't leave stale.
     (low, high, deadline) = (rng.below(10), size - rng.below(10), rng.below(4))
-    var open = List<Piece>()
-    shadow.each_open(low, high, deadline, piece => open.push(piece))
-    expect open == runs(plain, low, high).filter(piece => piece.window.closes > deadline)
+    var found = List<(Int, Problem)>(), expected = List<(Int, Problem)>()
+    for fault in shadow.faults(low, high, deadline, now: 2) {
+      for at in fault.bytes.at..fault.bytes.at + fault.bytes.size {
+        found.push((at, fault.problem))
+      }
+    }
+
+    for at in low..high {
+      if plain[at].problem(deadline, now: 2) is some(problem) { expected.push((at, problem)) }
+    }
+
+    expect found == expected
   }
 }
