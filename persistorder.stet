@@ -6,9 +6,12 @@
 
 pub module
 
+part core/flush_proofs
+
 import ./core/finding { Fault, add_fault, are_runs, faults_of, has_unsafe, problem_at }
+import ./core/ranges { Piece }
 import ./core/shadow { Shadow }
-import ./core/span { Bounds, LineSize, touches_line }
+import ./core/span { Bounds, LineSize, is_line_edge, line_of, touches_line }
 import ./core/window { Bound, Epoch, Window, not_yet, untouched }
 
 pub type Span = span.Span
@@ -113,25 +116,51 @@ pub fn Checker.flush(edit self, bytes: Span) fails Misuse {
     }
   }
 
+  // It reports just the lines that had no store waiting, and that leaves the verdict as it was.
+  claim if succeeds { @adds_findings(old self, flag: none) }
+  claim has_unsafe(@findings) == has_unsafe(old @findings)
+  claim if succeeds {
+    every address: Int {
+      is_redundant = 0 <= address < @size()
+        and touches_line(bytes.at, bytes.end(), address, @line_size)
+        and not (old self).line_needs_flush(address)
+      @reported(old self, address)
+        == if is_redundant { some(Problem.redundant_flush) } else { none }
+    }
+  }
+
+  spec was = self
   lines = @bounds(bytes).whole_lines(@line_size, @shadow.size)
   @step += 1
   (now, line_size, memory_size) = (@now, @line_size, @shadow.size)
 
   // The redundant lines are the gaps between those that needed the flush.
   var gaps = List<Fault>(), gap_start = lines.start
+  spec var done = lines.start
   @shadow.update(
     lines.start,
     lines.end,
     window => window.after_flush(now),
     piece => {
+      invariant was.has_gaps(gaps, lines, gap_start, done)
+
+      prove done == piece.start and piece.end <= lines.end and was.shadow.has_piece(piece)
       if piece.window.needs_flush() {
         needed = Bounds { start: piece.start, end: piece.end }.whole_lines(line_size, memory_size)
+        proof lines_up_to(was, gaps, lines, gap_start, piece, needed)
         add_gap(edit gaps, gap_start, needed.start)
         gap_start = needed.end
+        prove are_runs(gaps, 0, gap_start)
+        prove was.has_gaps(gaps, lines, gap_start, piece.end)
+      } else {
+        prove was.has_gaps(gaps, lines, gap_start, piece.end)
       }
+
+      spec done = piece.end
     },
   )
 
+  prove done == lines.end and was.has_gaps(gaps, lines, gap_start, done)
   add_gap(edit gaps, gap_start, lines.end)
   @report(gaps)
 }
@@ -263,6 +292,13 @@ internal spec fn Checker.opening(self, start: Int, end: Int) -> Bound {
   if end <= start { not_yet } else { min(@opening(start, end - 1), @window_at(end - 1).opens) }
 }
 
+// Whether any byte in this address's line has a store that's waiting for a flush.
+internal spec fn Checker.line_needs_flush(self, address: Int) -> Bool {
+  any other in 0..@size() {
+    line_of(other, @line_size) == line_of(address, @line_size) and @window_at(other).needs_flush()
+  }
+}
+
 // Whether nothing has happened to memory since `before`.
 internal spec fn Checker.is_same_run(self, before: Checker) -> Bool {
   @now == before.now
@@ -364,9 +400,7 @@ fn Checker.check(edit self, bytes: Bounds, deadline: Epoch, flag: Span? = none) 
 }
 
 fn add_gap(edit gaps: List<Fault>, start: Size, end: Size) {
-  if start < end {
-    gaps.push(Fault { problem: :redundant_flush, bytes: Span.between(start, end) })
-  }
+  if start < end { add_fault(edit gaps, :redundant_flush, start, end) }
 }
 
 fn Checker.report(edit self, faults: [Fault], flag: Span? = none) {

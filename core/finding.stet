@@ -86,11 +86,14 @@ pub spec fn are_runs(faults: [Fault], start: Int, end: Int) -> Bool {
 
 // Adds a fault that lies above the others, and merges it with a neighbor that has its problem.
 pub fn add_fault(edit faults: List<Fault>, problem: Problem, start: Size, end: Size) {
-  proved require start < end and are_runs(faults, 0, start)
-  claim are_runs(faults, 0, end) and faults.size > 0
-  claim every address: Int {
-    problem_at(faults, address)
-      == if start <= address < end { some(problem) } else { problem_at(old faults, address) }
+  spec is_above = start < end and are_runs(old faults, 0, start)
+  claim if is_above { are_runs(faults, 0, end) }
+  claim every fault in faults { fault.problem == problem or (old faults).has(fault) }
+  claim if is_above {
+    every address: Int {
+      problem_at(faults, address)
+        == if start <= address < end { some(problem) } else { problem_at(old faults, address) }
+    }
   }
 
   if edit faults.last() is some(last)

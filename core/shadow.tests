@@ -66,7 +66,9 @@ test "it agrees with a list that has a window for each address" (seed: u32) {
 
     // The new window depends on the old, which shows up an address that's changed twice.
     step = rng.below(3)
-    shadow.update(start, end, was => window((was.opens + step) % 3), _ => {})
+    var visited = List<Piece>()
+    shadow.update(start, end, was => window((was.opens + step) % 3), piece => visited.push(piece))
+    expect visited == runs(plain, start, end)
     for at in start..end { plain[at] = window((plain[at].opens + step) % 3) }
 
     expect shadow.pieces(0, size) == runs(plain, 0, size)

@@ -46,6 +46,13 @@ pub spec fn touches_line(start: Int, end: Int, address: Int, line_size: LineSize
   any other in start..end { line_of(other, line_size) == line_of(address, line_size) }
 }
 
+// Whether no line of a memory of this size has addresses on both sides of this one.
+pub spec fn is_line_edge(edge: Int, line_size: LineSize, memory_size: Int) -> Bool {
+  every below in 0..edge {
+    every above in edge..memory_size { line_of(below, line_size) != line_of(above, line_size) }
+  }
+}
+
 // Widens to whole lines. The last line is short if memory ends inside it.
 pub fn Bounds.whole_lines(self, line_size: LineSize, memory_size: Size) -> Bounds {
   require @end <= memory_size
@@ -62,6 +69,11 @@ pub fn Bounds.whole_lines(self, line_size: LineSize, memory_size: Size) -> Bound
     (result.start <= address < result.end) == touches_line(@start, @end, address, line_size)
   }
 
+  claim if @start < @end {
+    is_line_edge(result.start, line_size, memory_size)
+      and is_line_edge(result.end, line_size, memory_size)
+  }
+
   if @start == @end { return self }
   mask = ~(line_size - 1)
   (first, last) = (@start & mask, (@end - 1) & mask)
@@ -73,6 +85,8 @@ pub fn Bounds.whole_lines(self, line_size: LineSize, memory_size: Size) -> Bound
     touched_lines(self, first, last, address, line_size)
   }
 
+  proof lines_meet_at(first, line_size, memory_size)
+  proof lines_meet_at(last + line_size, line_size, memory_size)
   Bounds { start: first, end: min(last + line_size, memory_size) }
 }
 
@@ -84,6 +98,17 @@ proof fn compare_lines(edge: Int, address: Int, line_size: LineSize) {
 
   unfold line_of(address, line_size)
   unfold line_of(edge, line_size)
+}
+
+proof fn lines_meet_at(edge: Int, line_size: LineSize, memory_size: Int) {
+  require edge >= 0, edge % line_size == 0
+  claim is_line_edge(edge, line_size, memory_size)
+
+  prove every address in 0..max(edge, memory_size) {
+    (line_of(address, line_size) < line_of(edge, line_size)) == (address < edge)
+  } by {
+    compare_lines(edge, address, line_size)
+  }
 }
 
 proof fn touched_lines(bytes: Bounds, first: Int, last: Int, address: Int, line_size: LineSize) {
