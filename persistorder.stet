@@ -9,7 +9,7 @@ pub module
 part core/flush_proofs
 
 import ./core/finding { Fault, add_fault, are_runs, faults_of, has_unsafe, problem_at }
-import ./core/ranges { Piece }
+import ./core/ranges { Piece, changes_below }
 import ./core/shadow { Shadow }
 import ./core/span { Bounds, LineSize, is_line_edge, line_of, touches_line }
 import ./core/window { Bound, Epoch, Window, not_yet, untouched }
@@ -262,22 +262,39 @@ pub fn Checker.is_durable(self, bytes: Span) -> Bool fails Misuse {
 
 // Lists the intervals of those bytes that have been stored to, in order of address.
 pub fn Checker.intervals(self, bytes: Span) -> List<Interval> fails Misuse {
+  claim fails == not is_inside(bytes, @size())
+  claim if succeeds { @has_intervals(result, bytes.at, bytes.end()) }
+
   Bounds { start, end } = @bounds(bytes)
   var intervals = List<Interval>()
+  spec var done = start
   @shadow.each(start, end, piece => {
+    invariant start <= done and @has_intervals(intervals, start, done)
+
+    prove done == piece.start and @shadow.has_piece(piece)
+    spec done = piece.end
     if piece.window == untouched { return }
+    spec earlier = intervals
     intervals.push(Interval {
       bytes: Span.between(piece.start, piece.end),
       after_fence: piece.window.opens,
       by_fence: if piece.window.is_durable(@now) { piece.window.closes } else { none },
     })
+
+    prove every address in piece.start..piece.end { intervals[earlier.size].bytes.holds(address) }
+    prove every i in 0..earlier.size { intervals[i] == earlier[i] }
   })
 
   intervals
 }
 
 // The size of the shadow state: how many ranges it holds, including those never stored to.
-pub fn Checker.range_count(self) -> Size { @shadow.range_count() }
+pub fn Checker.range_count(self) -> Size {
+  // It grows only where one byte's window differs from its neighbor's.
+  claim result == 1 + changes_below(@shadow.ranges(), @size())
+
+  @shadow.range_count()
+}
 
 internal spec fn Checker.size(self) -> Int { @shadow.size }
 
@@ -296,6 +313,31 @@ internal spec fn Checker.opening(self, start: Int, end: Int) -> Bound {
 internal spec fn Checker.line_needs_flush(self, address: Int) -> Bool {
   any other in 0..@size() {
     line_of(other, @line_size) == line_of(address, @line_size) and @window_at(other).needs_flush()
+  }
+}
+
+// Whether the intervals cover just the stored bytes from `start` up to `end`, and are right for
+// each.
+spec fn Checker.has_intervals(self, intervals: [Interval], start: Int, end: Int) -> Bool {
+  (every interval in intervals {
+    start <= interval.bytes.at < interval.bytes.end() <= end and @has_interval(interval)
+  })
+    and every address in start..end {
+      @window_at(address) == untouched
+        or any interval in intervals { interval.bytes.holds(address) }
+    }
+}
+
+spec fn Checker.has_interval(self, interval: Interval) -> Bool {
+  every address in interval.bytes.at..interval.bytes.end() {
+    window = @window_at(address)
+    window != untouched
+      and interval.after_fence == window.opens
+      and if window.is_durable(@now) {
+        interval.by_fence == window.closes
+      } else {
+        interval.by_fence is none
+      }
   }
 }
 

@@ -32,6 +32,13 @@ pub spec fn are_merged(ranges: [Range], size: Int) -> Bool {
   }
 }
 
+// How many addresses below `end` have a different window from the one before them.
+pub spec fn changes_below(ranges: [Range], end: Int) -> Int {
+  if end <= 1 { return 0 }
+  is_change = window_in(ranges, end - 2) != window_in(ranges, end - 1)
+  changes_below(ranges, end - 1) + if is_change { 1 } else { 0 }
+}
+
 // Whether the piece is all or part of the range at this index.
 pub spec fn is_part_of(piece: Piece, ranges: [Range], size: Int, index: Int) -> Bool {
   0 <= index < ranges.size
@@ -77,6 +84,23 @@ pub proof fn range_has_its_window(ranges: [Range], size: Int, index: Int) {
   require are_merged(ranges, size), 0 <= index < ranges.size
   claim every address in ranges[index].start..end_in(ranges, size, index) {
     window_in(ranges, address) == ranges[index].window
+  }
+}
+
+pub proof fn one_range_for_each_change(ranges: [Range], size: Int, index: Int) {
+  require are_merged(ranges, size), 0 <= index < ranges.size
+  claim changes_below(ranges, end_in(ranges, size, index)) == index
+
+  start = ranges[index].start
+  range_has_its_window(ranges, size, index)
+  if index > 0 {
+    one_range_for_each_change(ranges, size, index - 1)
+    range_has_its_window(ranges, size, index - 1)
+  }
+
+  prove changes_below(ranges, start + 1) == index
+  prove every end in start + 1..end_in(ranges, size, index) + 1 {
+    changes_below(ranges, end) == index
   }
 }
 

@@ -70,6 +70,11 @@ pub fn Shadow.new(size: Size, block_limit: BlockLimit = 126) -> Shadow {
 
 pub fn Shadow.range_count(self) -> Size {
   claim result == @ranges().size
+  claim if @is_sound() { result == 1 + flat.changes_below(@ranges(), @size) }
+
+  proof if @is_sound() {
+    flat.one_range_for_each_change(@ranges(), @size, @ranges().size - 1)
+  }
 
   @blocks.sum(block => block.ranges.size)
 }
