@@ -50,9 +50,9 @@ pub data Interval {
 
 // Follows one run on one memory, which starts with all of its bytes durable.
 pub type Checker {
-  line_size: LineSize,
+  internal readonly line_size: LineSize,
   shadow: Shadow,
-  now: Epoch = 0,
+  internal readonly now: Epoch = 0,
   step: Size = 0,
   current_mark: Text = "",
   // What has been found so far.

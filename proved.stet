@@ -1,70 +1,59 @@
-// Laws about whole runs, for the rules in core/window.stet. Users can't import this file.
+// Laws about whole runs of a real checker, in terms of the machine in core/machine.stet. A run is
+// any list of calls. Users can't import this file.
 
+part core/run_proofs
+
+import ./core/machine as model { Call, Machine }
 import ./core/window { Epoch, Window, untouched }
+import ./persistorder { Checker, Misuse, Span }
 
-// What can happen to one byte: it's stored to, its line is flushed, or there's a fence.
-pub type Operation = store | flush | fence
-
-// A byte is durable exactly when its last store was followed by a flush, and that by a fence.
-pub fn is_durable_after(run: [Operation]) -> Bool {
-  claim result == every stored in 0..run.size {
-    if run[stored] == :store {
-      any flushed in stored + 1..run.size {
-        run[flushed] == :flush and any fenced in flushed + 1..run.size { run[fenced] == :fence }
-      }
-    }
+// Bytes are durable exactly when each one's last store was followed by a flush of its line, and
+// that by a fence.
+pub fn is_durable_after(machine: Machine, run: [Call], bytes: Span) -> Bool fails Misuse {
+  claim succeeds == machine.has(bytes)
+  claim if succeeds {
+    result
+      == every address in bytes.at..bytes.end() { machine.was_flushed_and_fenced(run, address) }
   }
 
-  var window = untouched, now: Epoch = 0
-
-  // The positions of the last store, the first flush after it and the first fence after that,
-  // or -1.
-  spec var last_store = -1
-  spec var first_flush = -1
-  spec var first_fence = -1
-  for at, operation in run {
-    invariant every i in last_store + 1..at { run[i] != :store }
-    invariant if last_store < 0 { window == untouched } else { run[last_store] == :store }
-    invariant if last_store >= 0 and first_flush < 0 {
-      window.needs_flush()
-        and first_fence < 0
-        and every i in last_store + 1..at { run[i] != :flush }
-    }
-
-    invariant if first_flush >= 0 {
-      0 <= last_store < first_flush
-        and run[first_flush] == :flush
-        and every i in last_store + 1..first_flush { run[i] != :flush }
-    }
-
-    // While a flush waits for its fence, the window is due to close with this epoch.
-    invariant if first_flush >= 0 and first_fence < 0 {
-      window.closes == now + 1 and every i in first_flush + 1..at { run[i] != :fence }
-    }
-
-    invariant if first_fence >= 0 {
-      0 <= first_flush < first_fence and run[first_fence] == :fence and window.closes <= now
-    }
-
-    match operation {
-      :store => {
-        window = window.after_store(now)
-        spec last_store = at
-        spec first_flush = -1
-        spec first_fence = -1
-      }
-      :flush => {
-        window = window.after_flush(now)
-        spec first_flush = if last_store >= 0 and first_flush < 0 { at } else { first_flush }
-      }
-      :fence => {
-        now += 1
-        spec first_fence = if first_flush >= 0 and first_fence < 0 { at } else { first_fence }
-      }
-    }
+  checker = replay(machine, run)
+  prove every address in 0..machine.size {
+    checker.window_at(address).is_durable(checker.now)
+      == machine.was_flushed_and_fenced(run, address)
+  } by {
+    window_closes_when_saved(machine, run, run.size, address)
+    model.durable_means_flushed_and_fenced(machine, run, address)
   }
 
-  window.is_durable(now)
+  checker.is_durable(bytes)
+}
+
+// Makes the calls on a new checker, and carries on past those that it refuses.
+fn replay(machine: Machine, run: [Call]) -> Checker fails Misuse {
+  claim succeeds and has_followed(result, machine, run, run.size)
+
+  var checker = Checker(machine.size, machine.line_size)
+  for at in 0..run.size {
+    invariant has_followed(checker, machine, run, at)
+
+    make_call(edit checker, machine, run, at) catch _ {}
+  }
+
+  checker
+}
+
+fn make_call(edit checker: Checker, _machine: Machine, run: [Call], at: Size) fails Misuse {
+  proved require at < run.size and has_followed(checker, _machine, run, at)
+  claim has_followed(checker, _machine, run, at + 1)
+
+  match run[at] {
+    :store(bytes) => checker.store(bytes)
+    :flush(bytes) => checker.flush(bytes)
+    :fence => checker.fence()
+    :check_durable(bytes) => checker.check_durable(bytes)
+    :check_order(data, flag) => checker.check_order(data, flag)
+    :mark(text) => checker.mark(text)
+  }
 }
 
 // What can happen to a byte of data and a byte of its flag. The machine chooses the write-backs,

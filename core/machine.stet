@@ -1,0 +1,96 @@
+// The machine as SPEC.md describes it, for the laws in proved.stet. It follows the contents of one
+// byte through a run, and knows nothing of windows, epochs or ranges.
+
+import ./span { LineSize, Span, touches_line }
+
+pub data Machine { size: Size, line_size: LineSize }
+
+// Each call that can change a checker. A span may be any at all, even one that's refused.
+pub type Call =
+  | store(Span)
+  | flush(Span)
+  | fence
+  | check_durable(Span)
+  | check_order(Span, Span)
+  | mark(Text)
+
+// A store is known by its place in the run, counting from 1. The first contents are 0.
+pub spec data Byte {
+  // The last store.
+  latest: Int = 0,
+  // The last store before the line was last flushed.
+  flushed: Int = 0,
+  // The last store that's certain to have reached memory. Any later one may have too.
+  saved: Int = 0,
+}
+
+pub spec fn Machine.has(self, bytes: Span) -> Bool { 0 <= bytes.at <= bytes.end() <= @size }
+
+pub spec fn Machine.stores(self, call: Call, address: Int) -> Bool {
+  call is :store(bytes) and @has(bytes) and bytes.holds(address)
+}
+
+pub spec fn Machine.flushes(self, call: Call, address: Int) -> Bool {
+  call is :flush(bytes) and @has(bytes) and touches_line(bytes.at, bytes.end(), address, @line_size)
+}
+
+// The byte at an address, after the first `calls` calls of a run.
+pub spec fn Machine.byte(self, run: [Call], calls: Int, address: Int) -> Byte {
+  require 0 <= calls <= run.size
+  claim 0 <= result.saved <= result.flushed <= result.latest <= calls
+
+  if calls == 0 { return Byte {} }
+  (call, was) = (run[calls - 1], @byte(run, calls - 1, address))
+  if @stores(call, address) {
+    Byte { ..was, latest: calls }
+  } else if @flushes(call, address) {
+    Byte { ..was, flushed: was.latest }
+  } else if call is :fence {
+    Byte { ..was, saved: was.flushed }
+  } else {
+    was
+  }
+}
+
+pub spec fn Byte.is_durable(self) -> Bool { @saved == @latest }
+
+// SPEC.md's own words: each store to the byte has a later flush of its line, and then a fence.
+pub spec fn Machine.was_flushed_and_fenced(self, run: [Call], address: Int) -> Bool {
+  every stored in 0..run.size {
+    if @stores(run[stored], address) {
+      any flushed in stored + 1..run.size {
+        @flushes(run[flushed], address)
+          and any fenced in flushed + 1..run.size { run[fenced] is :fence }
+      }
+    }
+  }
+}
+
+pub proof fn durable_means_flushed_and_fenced(machine: Machine, run: [Call], address: Int) {
+  claim machine.byte(run, run.size, address).is_durable()
+    == machine.was_flushed_and_fenced(run, address)
+
+  byte = machine.byte(run, run.size, address)
+  what_a_byte_remembers(machine, run, run.size, address)
+  prove if byte.latest > 0 { machine.stores(run[byte.latest - 1], address) }
+}
+
+proof fn what_a_byte_remembers(machine: Machine, run: [Call], calls: Int, address: Int) {
+  require 0 <= calls <= run.size
+
+  spec byte = machine.byte(run, calls, address)
+  claim byte.latest == 0 or machine.stores(run[byte.latest - 1], address)
+  claim every i in byte.latest..calls { not machine.stores(run[i], address) }
+  claim if byte.latest > 0 {
+    (byte.flushed == byte.latest)
+      == any i in byte.latest..calls { machine.flushes(run[i], address) }
+  }
+
+  claim if byte.latest > 0 {
+    byte.is_durable() == any i in byte.latest..calls {
+      machine.flushes(run[i], address) and any j in i + 1..calls { run[j] is :fence }
+    }
+  }
+
+  if calls > 0 { what_a_byte_remembers(machine, run, calls - 1, address) }
+}
