@@ -4,7 +4,8 @@
 part core/run_proofs
 
 import ./core/machine as model { Call, Machine }
-import ./core/window { Epoch, Window, untouched }
+import ./core/timing
+import ./core/window { Window, not_yet, untouched }
 import ./persistorder { Checker, Misuse, Span }
 
 // Bytes are durable exactly when each one's last store was followed by a flush of its line, and
@@ -26,6 +27,19 @@ pub fn is_durable_after(machine: Machine, run: [Call], bytes: Span) -> Bool fail
   }
 
   checker.is_durable(bytes)
+}
+
+// An ordering passes exactly when no byte of its flag can reach memory before a byte of its data.
+pub fn passes_after(machine: Machine, run: [Call], data: Span, flag: Span) -> Bool fails Misuse {
+  claim succeeds == machine.can_order(run, run.size, data, flag)
+  claim if succeeds { result == machine.keeps_order(run, run.size, data, flag) }
+
+  var checker = replay(machine, run)
+  proof if machine.has(data) and machine.has(flag) {
+    deadline_decides_order(checker, machine, run, run.size, data, flag)
+  }
+
+  checker.check_order(data, flag)
 }
 
 // Makes the calls on a new checker, and carries on past those that it refuses.
@@ -53,74 +67,5 @@ fn make_call(edit checker: Checker, _machine: Machine, run: [Call], at: Size) fa
     :check_durable(bytes) => checker.check_durable(bytes)
     :check_order(data, flag) => checker.check_order(data, flag)
     :mark(text) => checker.mark(text)
-  }
-}
-
-// What can happen to a byte of data and a byte of its flag. The machine chooses the write-backs,
-// and the checker isn't told of them.
-pub type Byte = data | flag
-pub type Event = store(Byte) | flush(Byte) | write_back(Byte) | fence
-
-// One byte of the machine. Its stores are numbered from 1, and each field holds such a number.
-data Cell { cached: Size = 0, flushed: Size = 0, saved: Size = 0 }
-
-pub data Outcome { passes: Bool, flag_came_first: Bool }
-
-// If an ordering passes, then whenever the write-backs happened, memory had the data's last store
-// before it had the flag's.
-pub fn outcome_of(run: [Event]) -> Outcome {
-  claim not (result.passes and result.flag_came_first)
-
-  var data_window = untouched, flag_window = untouched, now: Epoch = 0
-  var data = Cell {}, flag = Cell {}
-
-  // Which of the data's stores memory held when the flag's last store reached it.
-  var data_at_commit: Size? = none
-  for event in run {
-    invariant data.saved <= data.cached and data.flushed <= data.cached
-    invariant data_window.needs_flush()
-      or (data.flushed == data.cached and data_window.closes <= now + 1)
-    invariant if data_window.is_durable(now) { data.saved == data.cached }
-    invariant if flag.cached > 0 { flag_window.opens <= now } else { flag_window == untouched }
-
-    // Once the flag is in memory, either the data was there first or the windows overlap for good.
-    invariant if data_at_commit is some(held) {
-      flag.cached > 0 and (data_window.closes > flag_window.opens or held == data.cached)
-    }
-
-    match event {
-      :store(:data) => {
-        data_window = data_window.after_store(now)
-        data.cached += 1
-      }
-      :store(:flag) => {
-        flag_window = flag_window.after_store(now)
-        flag.cached += 1
-        data_at_commit = none
-      }
-      :flush(:data) => {
-        data_window = data_window.after_flush(now)
-        data.flushed = data.cached
-      }
-      :flush(:flag) => {
-        flag_window = flag_window.after_flush(now)
-        flag.flushed = flag.cached
-      }
-      :write_back(:data) => data.saved = data.cached
-      :write_back(:flag) => flag.saved = flag.cached
-      :fence => {
-        now += 1
-        flag.saved = max(flag.saved, flag.flushed)
-      }
-    }
-
-    // A fence may write back the flag before the data, so the data's turn comes after this.
-    if data_at_commit is none and 0 < flag.cached == flag.saved { data_at_commit = data.saved }
-    if event is :fence { data.saved = max(data.saved, data.flushed) }
-  }
-
-  Outcome {
-    passes: flag.cached > 0 and data_window.problem(flag_window.opens, now) is none,
-    flag_came_first: data_at_commit is some(held) and held != data.cached,
   }
 }

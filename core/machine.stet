@@ -22,6 +22,8 @@ pub spec data Byte {
   flushed: Int = 0,
   // The last store that's certain to have reached memory. Any later one may have too.
   saved: Int = 0,
+  // The first store since the byte was last durable. If the byte is a flag, this is its commit.
+  commit: Int = 0,
 }
 
 pub spec fn Machine.has(self, bytes: Span) -> Bool { 0 <= bytes.at <= bytes.end() <= @size }
@@ -38,11 +40,12 @@ pub spec fn Machine.flushes(self, call: Call, address: Int) -> Bool {
 pub spec fn Machine.byte(self, run: [Call], calls: Int, address: Int) -> Byte {
   require 0 <= calls <= run.size
   claim 0 <= result.saved <= result.flushed <= result.latest <= calls
+  claim 0 <= result.commit <= result.latest and (result.commit == 0) == (result.latest == 0)
 
   if calls == 0 { return Byte {} }
   (call, was) = (run[calls - 1], @byte(run, calls - 1, address))
   if @stores(call, address) {
-    Byte { ..was, latest: calls }
+    Byte { ..was, latest: calls, commit: if was.is_durable() { calls } else { was.commit } }
   } else if @flushes(call, address) {
     Byte { ..was, flushed: was.latest }
   } else if call is :fence {
@@ -64,6 +67,33 @@ pub spec fn Machine.was_flushed_and_fenced(self, run: [Call], address: Int) -> B
       }
     }
   }
+}
+
+// Whether the last store to the byte at `data` wasn't yet certain to be in memory when the commit
+// at `flag` was stored. core/timing.stet proves that this is just when some timing reorders them.
+pub spec fn Machine.can_reorder(self, run: [Call], calls: Int, data: Int, flag: Int) -> Bool {
+  require 0 <= calls <= run.size
+
+  (latest, commit) = (@byte(run, calls, data).latest, @byte(run, calls, flag).commit)
+  commit > 0 and @byte(run, commit, data).saved < latest
+}
+
+pub spec fn Machine.keeps_order(self, run: [Call], calls: Int, data: Span, flag: Span) -> Bool {
+  require 0 <= calls <= run.size
+
+  every data_at in data.at..data.end() {
+    every flag_at in flag.at..flag.end() { not @can_reorder(run, calls, data_at, flag_at) }
+  }
+}
+
+// Whether an ordering means anything: its spans are in memory and apart, and its flag was stored.
+pub spec fn Machine.can_order(self, run: [Call], calls: Int, data: Span, flag: Span) -> Bool {
+  require 0 <= calls <= run.size
+
+  @has(data)
+    and @has(flag)
+    and (every address: Int { not (data.holds(address) and flag.holds(address)) })
+    and any address in flag.at..flag.end() { @byte(run, calls, address).latest > 0 }
 }
 
 pub proof fn durable_means_flushed_and_fenced(machine: Machine, run: [Call], address: Int) {

@@ -50,3 +50,89 @@ proof fn window_closes_when_saved(machine: Machine, run: [Call], calls: Int, add
 
   if calls > 0 { window_closes_when_saved(machine, run, calls - 1, address) }
 }
+
+// A window has closed by an earlier moment's epoch just if the byte's last store was saved by then.
+proof fn window_closes_by(machine: Machine, run: [Call], calls: Int, address: Int, moment: Int) {
+  require 0 <= moment <= calls <= run.size <= 1 << 56
+  claim fences(run, moment) <= fences(run, calls)
+  claim (window_after(machine, run, calls, address).closes <= fences(run, moment))
+    == (machine.byte(run, moment, address).saved == machine.byte(run, calls, address).latest)
+  claim machine.byte(run, moment, address).saved <= machine.byte(run, calls, address).saved
+
+  window_closes_when_saved(machine, run, calls, address)
+  if moment < calls {
+    window_closes_when_saved(machine, run, calls - 1, address)
+    window_closes_by(machine, run, calls - 1, address, moment)
+  }
+}
+
+proof fn window_opens_at_commit(machine: Machine, run: [Call], calls: Int, address: Int) {
+  require 0 <= calls <= run.size <= 1 << 56
+
+  spec commit = machine.byte(run, calls, address).commit
+  claim window_after(machine, run, calls, address).opens
+    == if commit == 0 { not_yet } else { fences(run, commit) }
+
+  if calls > 0 {
+    window_closes_when_saved(machine, run, calls - 1, address)
+    window_opens_at_commit(machine, run, calls - 1, address)
+  }
+}
+
+proof fn windows_overlap_if_reordered(
+  machine: Machine,
+  run: [Call],
+  calls: Int,
+  data: Int,
+  flag: Int,
+) {
+  require 0 <= calls <= run.size <= 1 << 56
+  claim machine.can_reorder(run, calls, data, flag)
+    == (window_after(machine, run, calls, data).closes
+      > window_after(machine, run, calls, flag).opens)
+
+  window_opens_at_commit(machine, run, calls, flag)
+  window_closes_by(machine, run, calls, data, machine.byte(run, calls, flag).commit)
+}
+
+// The deadline that `check_order` takes from the flag decides just what the machine does.
+proof fn deadline_decides_order(
+  checker: Checker,
+  machine: Machine,
+  run: [Call],
+  calls: Int,
+  data: Span,
+  flag: Span,
+) {
+  require has_followed(checker, machine, run, calls), machine.has(data), machine.has(flag)
+
+  spec deadline = checker.opening(flag.at, flag.end())
+  claim (deadline != not_yet)
+    == any address in flag.at..flag.end() { machine.byte(run, calls, address).latest > 0 }
+  claim deadline == not_yet or deadline <= checker.now
+  claim every address in data.at..data.end() {
+    (checker.window_at(address).closes > deadline)
+      == any flag_at in flag.at..flag.end() { machine.can_reorder(run, calls, address, flag_at) }
+  }
+
+  prove every address in flag.at..flag.end() {
+    opens = checker.window_at(address).opens
+    if machine.byte(run, calls, address).latest > 0 {
+      opens <= checker.now
+    } else {
+      opens == not_yet
+    }
+  } by {
+    window_opens_at_commit(machine, run, calls, address)
+    window_closes_by(machine, run, calls, address, machine.byte(run, calls, address).commit)
+  }
+
+  prove every address in data.at..data.end() {
+    every flag_at in flag.at..flag.end() {
+      machine.can_reorder(run, calls, address, flag_at)
+        == (checker.window_at(address).closes > checker.window_at(flag_at).opens)
+    }
+  } by {
+    windows_overlap_if_reordered(machine, run, calls, address, flag_at)
+  }
+}
