@@ -1,7 +1,8 @@
 // The machine as SPEC.md describes it, for the laws in proved.stet. It follows the contents of one
 // byte through a run, and knows nothing of windows, epochs or ranges.
 
-import ./span { LineSize, Span, touches_line }
+import ./finding { Problem }
+import ./span { LineSize, Span, line_of, touches_line }
 
 pub data Machine { size: Size, line_size: LineSize }
 
@@ -57,6 +58,17 @@ pub spec fn Machine.byte(self, run: [Call], calls: Int, address: Int) -> Byte {
 
 pub spec fn Byte.is_durable(self) -> Bool { @saved == @latest }
 
+// What the byte still needs in order to be durable.
+pub spec fn Byte.lack(self) -> Problem? {
+  if @flushed != @latest {
+    :missing_flush
+  } else if @saved != @latest {
+    :missing_fence
+  } else {
+    none
+  }
+}
+
 // SPEC.md's own words: each store to the byte has a later flush of its line, and then a fence.
 pub spec fn Machine.was_flushed_and_fenced(self, run: [Call], address: Int) -> Bool {
   every stored in 0..run.size {
@@ -94,6 +106,32 @@ pub spec fn Machine.can_order(self, run: [Call], calls: Int, data: Span, flag: S
     and @has(flag)
     and (every address: Int { not (data.holds(address) and flag.holds(address)) })
     and any address in flag.at..flag.end() { @byte(run, calls, address).latest > 0 }
+}
+
+pub spec fn Machine.are_durable(self, run: [Call], calls: Int, bytes: Span) -> Bool {
+  require 0 <= calls <= run.size
+
+  every address in bytes.at..bytes.end() { @byte(run, calls, address).is_durable() }
+}
+
+// Whether every byte in this address's line has been flushed since its last store.
+pub spec fn Machine.is_line_flushed(self, run: [Call], address: Int) -> Bool {
+  every other in 0..@size {
+    byte = @byte(run, run.size, other)
+    if line_of(other, @line_size) == line_of(address, @line_size) { byte.flushed == byte.latest }
+  }
+}
+
+// Whether the call at this index is a check of something that doesn't hold.
+pub spec fn Machine.breaks_requirement(self, run: [Call], at: Int) -> Bool {
+  require 0 <= at < run.size
+
+  match run[at] {
+    :check_durable(bytes) => @has(bytes) and not @are_durable(run, at, bytes)
+    :check_order(data, flag) =>
+      @can_order(run, at, data, flag) and not @keeps_order(run, at, data, flag)
+    else => false
+  }
 }
 
 pub proof fn durable_means_flushed_and_fenced(machine: Machine, run: [Call], address: Int) {

@@ -51,6 +51,17 @@ proof fn window_closes_when_saved(machine: Machine, run: [Call], calls: Int, add
   if calls > 0 { window_closes_when_saved(machine, run, calls - 1, address) }
 }
 
+proof fn windows_say_what_bytes_lack(checker: Checker, machine: Machine, run: [Call], calls: Int) {
+  require has_followed(checker, machine, run, calls)
+  claim every address in 0..machine.size {
+    (window, byte) = (checker.window_at(address), machine.byte(run, calls, address))
+    window.needs_flush() == (byte.flushed != byte.latest)
+      and window.is_durable(checker.now) == byte.is_durable()
+  } by {
+    window_closes_when_saved(machine, run, calls, address)
+  }
+}
+
 // A window has closed by an earlier moment's epoch just if the byte's last store was saved by then.
 proof fn window_closes_by(machine: Machine, run: [Call], calls: Int, address: Int, moment: Int) {
   require 0 <= moment <= calls <= run.size <= 1 << 56
