@@ -100,8 +100,8 @@ pub fn found_by_check_order(machine: Machine, run: [Call], data: Span, flag: Spa
   copy checker.findings[earlier..]
 }
 
-// A flush that's called redundant for a byte does nothing for it, or for the rest of its line,
-// since their last stores had all been flushed.
+// A flush is called redundant for just those of its lines whose last stores had all been flushed.
+// `redundant_flush_can_go` shows that such a flush does nothing for them.
 pub fn found_by_flush(machine: Machine, run: [Call], bytes: Span) -> List<Finding> fails Misuse {
   claim succeeds == machine.has(bytes)
   claim if succeeds {

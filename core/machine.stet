@@ -143,6 +143,38 @@ pub proof fn durable_means_flushed_and_fenced(machine: Machine, run: [Call], add
   prove if byte.latest > 0 { machine.stores(run[byte.latest - 1], address) }
 }
 
+// Once a byte's line is flushed, another flush of it makes no difference to the byte, then or at
+// any later moment. A mark stands in for the deleted flush, so that the stores keep their numbers.
+pub proof fn redundant_flush_can_go(
+  machine: Machine,
+  run: [Call],
+  bytes: Span,
+  rest: [Call],
+  address: Int,
+  calls: Int,
+) {
+  require 0 <= address < machine.size, machine.is_line_flushed(run, address)
+  require 0 <= calls <= run.size + 1 + rest.size
+  claim machine.byte(run + [Call.flush(bytes)] + rest, calls, address)
+    == machine.byte(run + [Call.mark("")] + rest, calls, address)
+
+  later_calls_are_ignored(machine, run, run + [Call.flush(bytes)] + rest, run.size, address)
+  if calls > 0 {
+    redundant_flush_can_go(machine, run, bytes, rest, address, calls - 1)
+  }
+}
+
+proof fn later_calls_are_ignored(
+  machine: Machine,
+  run: [Call],
+  longer: [Call],
+  calls: Int,
+  address: Int,
+) {
+  require run.is_prefix_of(longer), 0 <= calls <= run.size
+  claim machine.byte(longer, calls, address) == machine.byte(run, calls, address)
+}
+
 proof fn what_a_byte_remembers(machine: Machine, run: [Call], calls: Int, address: Int) {
   require 0 <= calls <= run.size
 
