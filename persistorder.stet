@@ -87,7 +87,7 @@ pub fn Checker.store(edit self, bytes: Span) fails Misuse {
   claim fails == not is_inside(bytes, @size())
   claim if fails { identical(self, old self) }
   claim if succeeds {
-    @step == old @step + 1 and @now == old @now and @findings == old @findings
+    @step == old @step + 1 and identical(self, Checker { ..old self, step: @step, shadow: @shadow })
   }
 
   claim if succeeds {

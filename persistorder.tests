@@ -70,9 +70,9 @@ test "the largest memory can be written whole" {
 
 test "a bad machine is refused" {
   size = each(-1, (1 << 56) + 1)
-  expect Checker(size) fails Misuse.bad_memory_size(_)
+  expect Checker(size) fails Misuse.bad_memory_size(size)
   line_size = each(0, -64, 48, 1 << 57, Int.min_value())
-  expect Checker(4096, line_size) fails Misuse.bad_line_size(_)
+  expect Checker(4096, line_size) fails Misuse.bad_line_size(line_size)
 }
 
 test "a span outside memory is refused, and changes nothing" {
@@ -82,13 +82,13 @@ test "a span outside memory is refused, and changes nothing" {
   var checker = Checker(100)
   checker.store(record)
   before = copy checker
-  expect checker.store(bytes) fails :outside_memory(_)
-  expect checker.flush(bytes) fails :outside_memory(_)
-  expect checker.is_durable(bytes) fails :outside_memory(_)
-  expect checker.intervals(bytes) fails :outside_memory(_)
-  expect checker.check_durable(bytes) fails :outside_memory(_)
-  expect checker.check_order(bytes, record) fails :outside_memory(_)
-  expect checker.check_order(record, bytes) fails :outside_memory(_)
+  expect checker.store(bytes) fails :outside_memory(bytes)
+  expect checker.flush(bytes) fails :outside_memory(bytes)
+  expect checker.is_durable(bytes) fails :outside_memory(bytes)
+  expect checker.intervals(bytes) fails :outside_memory(bytes)
+  expect checker.check_durable(bytes) fails :outside_memory(bytes)
+  expect checker.check_order(bytes, record) fails :outside_memory(bytes)
+  expect checker.check_order(record, bytes) fails :outside_memory(bytes)
   expect checker == before
 }
 
@@ -189,9 +189,10 @@ test "an ordering that can't mean anything is refused, and changes nothing" {
   var checker = Checker(4096)
   checker.store(record)
   before = copy checker
-  expect checker.check_order(record, flag) fails :flag_never_stored(_)
-  expect checker.check_order(record, Span(8, 0)) fails :flag_never_stored(_)
-  expect checker.check_order(record, Span(47, 8)) fails :flag_overlaps_data(_)
+  expect checker.check_order(record, flag) fails :flag_never_stored(flag)
+  (empty, overlapping) = (Span(8, 0), Span(47, 8))
+  expect checker.check_order(record, empty) fails :flag_never_stored(empty)
+  expect checker.check_order(record, overlapping) fails :flag_overlaps_data(overlapping)
   expect checker == before
 }
 
@@ -272,4 +273,14 @@ test refusal_text {
   :outside_memory(Span(8, -2)) => "the span of -2 bytes at 8 isn't inside memory"
   :flag_never_stored(flag)     => "the flag at 1024 must be stored before its order is checked"
   :flag_overlaps_data(flag)    => "the flag at 1024 overlaps the data that must come before it"
+}
+
+test "bytes that wait for their fence aren't merged with those that wait for a flush" {
+  var checker = Checker(128)
+  checker.store(Span(0, 128))
+  checker.flush(Span(0, 1))
+  expect checker.intervals(Span(0, 128)) == [
+    Interval { bytes: Span(0, 64), after_fence: 0, by_fence: none },
+    Interval { bytes: Span(64, 64), after_fence: 0, by_fence: none },
+  ]
 }

@@ -55,6 +55,18 @@ test "thousands of ranges collapse into one block when they're overwritten" {
   expect shadow.range_count() == 1 and shadow.blocks.size == 1
 }
 
+// The proofs would allow a check to read every block, which makes a long journal's checks
+// quadratic.
+test "a check doesn't read a block that it has already found durable" {
+  var shadow = Shadow.new(1000)
+  for at in 0..1000 by 2 { shadow.set(at, at + 1, window(1)) }
+  expect shadow.faults(0, 1000, deadline: 2, now: 2).is_empty()
+
+  // This goes behind the summaries' backs, so only a check that reads the ranges would see it.
+  for edit block in shadow.blocks { block.ranges[0].window = window(7) }
+  expect shadow.blocks.size > 1 and shadow.faults(0, 1000, deadline: 2, now: 2).is_empty()
+}
+
 // The blocks are tiny and the windows few, so ranges often merge across a block's edge.
 test "it agrees with a list that has a window for each address" (seed: u32) {
   size = 80
