@@ -160,7 +160,6 @@ pub fn Checker.flush(edit self, bytes: Span) fails Misuse {
     },
   )
 
-  prove done == lines.end and was.has_gaps(gaps, lines, gap_start, done)
   add_gap(edit gaps, gap_start, lines.end)
   @report(gaps)
 }
@@ -250,6 +249,7 @@ pub fn Checker.is_durable(self, bytes: Span) -> Bool fails Misuse {
       every address in start..done { @window_at(address).is_durable(@now) }
     }
 
+    // Otherwise some byte that was visited is the reason.
     invariant all_durable or any address in start..end { not @window_at(address).is_durable(@now) }
 
     prove done == piece.start and start <= done < end and @window_at(done) == piece.window
@@ -274,15 +274,11 @@ pub fn Checker.intervals(self, bytes: Span) -> List<Interval> fails Misuse {
     prove done == piece.start and @shadow.has_piece(piece)
     spec done = piece.end
     if piece.window == untouched { return }
-    spec earlier = intervals
     intervals.push(Interval {
       bytes: Span.between(piece.start, piece.end),
       after_fence: piece.window.opens,
       by_fence: if piece.window.is_durable(@now) { piece.window.closes } else { none },
     })
-
-    prove every address in piece.start..piece.end { intervals[earlier.size].bytes.holds(address) }
-    prove every i in 0..earlier.size { intervals[i] == earlier[i] }
   })
 
   intervals
@@ -295,6 +291,9 @@ pub fn Checker.range_count(self) -> Size {
 
   @shadow.range_count()
 }
+
+// The claims above are written in these terms, which are never compiled. proved.stet builds on them
+// to say what the calls mean over a whole run.
 
 internal spec fn Checker.size(self) -> Int { @shadow.size }
 
@@ -434,9 +433,7 @@ fn Checker.check(edit self, bytes: Bounds, deadline: Epoch, flag: Span? = none) 
     problem_at(faults, faults[faults.size - 1].bytes.at) == faults[faults.size - 1].problem
   }
 
-  prove if faults.size > 0 { has_unsafe(@findings) } by {
-    prove @findings[@findings.size - 1].problem == faults[faults.size - 1].problem
-  }
+  prove if faults.size > 0 { has_unsafe(@findings) }
 
   faults.is_empty()
 }
@@ -455,14 +452,6 @@ fn Checker.report(edit self, faults: [Fault], flag: Span? = none) {
 
   for at, fault in faults {
     invariant @findings.size == old @findings.size + at and (old @findings).is_prefix_of(@findings)
-    invariant every i in 0..at {
-      found = @findings[old @findings.size + i]
-      found.problem == faults[i].problem
-        and found.bytes == faults[i].bytes
-        and found.flag == flag
-        and found.step == @step
-        and found.mark == @current_mark
-    }
 
     @findings.push(Finding {
       problem: fault.problem,

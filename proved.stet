@@ -116,10 +116,6 @@ pub fn found_by_flush(machine: Machine, run: [Call], bytes: Span) -> List<Findin
 
   var checker = replay(machine, run)
   proof windows_say_what_bytes_lack(checker, machine, run, run.size)
-  prove every address: Int {
-    checker.line_needs_flush(address) == not machine.is_line_flushed(run, address)
-  }
-
   earlier = checker.findings.size
   checker.flush(bytes)
   copy checker.findings[earlier..]
@@ -133,7 +129,10 @@ fn replay(machine: Machine, run: [Call]) -> Checker fails Misuse {
 
   var checker = Checker(machine.size, machine.line_size)
   for at in 0..run.size {
+    // The checker keeps up with the machine.
     invariant has_followed(checker, machine, run, at)
+
+    // It has an unsafe finding just if a check has failed.
     invariant has_unsafe(checker.findings) == any i in 0..at { machine.breaks_requirement(run, i) }
 
     make_call(edit checker, machine, run, at) catch _ {}

@@ -138,9 +138,7 @@ pub proof fn durable_means_flushed_and_fenced(machine: Machine, run: [Call], add
   claim machine.byte(run, run.size, address).is_durable()
     == machine.was_flushed_and_fenced(run, address)
 
-  byte = machine.byte(run, run.size, address)
   what_a_byte_remembers(machine, run, run.size, address)
-  prove if byte.latest > 0 { machine.stores(run[byte.latest - 1], address) }
 }
 
 // Once a byte's line is flushed, another flush of it makes no difference to the byte, then or at

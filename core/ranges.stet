@@ -91,17 +91,8 @@ pub proof fn one_range_for_each_change(ranges: [Range], size: Int, index: Int) {
   require are_merged(ranges, size), 0 <= index < ranges.size
   claim changes_below(ranges, end_in(ranges, size, index)) == index
 
-  start = ranges[index].start
   range_has_its_window(ranges, size, index)
-  if index > 0 {
-    one_range_for_each_change(ranges, size, index - 1)
-    range_has_its_window(ranges, size, index - 1)
-  }
-
-  prove changes_below(ranges, start + 1) == index
-  prove every end in start + 1..end_in(ranges, size, index) + 1 {
-    changes_below(ranges, end) == index
-  }
+  if index > 0 { one_range_for_each_change(ranges, size, index - 1) }
 }
 
 // A bound on some ranges in a row is one on all of their addresses.

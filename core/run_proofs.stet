@@ -71,10 +71,7 @@ proof fn window_closes_by(machine: Machine, run: [Call], calls: Int, address: In
   claim machine.byte(run, moment, address).saved <= machine.byte(run, calls, address).saved
 
   window_closes_when_saved(machine, run, calls, address)
-  if moment < calls {
-    window_closes_when_saved(machine, run, calls - 1, address)
-    window_closes_by(machine, run, calls - 1, address, moment)
-  }
+  if moment < calls { window_closes_by(machine, run, calls - 1, address, moment) }
 }
 
 proof fn window_opens_at_commit(machine: Machine, run: [Call], calls: Int, address: Int) {
@@ -135,7 +132,6 @@ proof fn deadline_decides_order(
     }
   } by {
     window_opens_at_commit(machine, run, calls, address)
-    window_closes_by(machine, run, calls, address, machine.byte(run, calls, address).commit)
   }
 
   prove every address in data.at..data.end() {

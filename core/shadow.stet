@@ -87,12 +87,12 @@ pub inline fn Shadow.each(self, start: Size, end: Size, visit: fn(Piece)) {
   if start == end { return }
   var position = @find(start), at = start
   loop {
+    // Each piece starts where the last one ended, inside the range at `position`.
     invariant @holds(position, at) and at < end
 
     piece = @piece_at(position, at, end)
     visit(piece)
     if piece.end == end { return }
-    proof neighbors(@blocks, position)
     position = @after(position) else panic("the ranges cover all of memory")
     at = piece.end
   }
@@ -175,7 +175,6 @@ fn Shadow.is_closed_by(edit self, index: Size, deadline: Epoch) -> Bool {
 
   spec before = self
   latest = @blocks[index].latest_close()
-  proof one_block_changed(before.blocks, @blocks, index)
   proof block_closes_by(before, index, latest)
   latest <= deadline
 }
@@ -187,11 +186,7 @@ fn Block.latest_close(edit self) -> Bound {
 
   if @closed_by is some(known) { return known }
   var latest: Bound = 0
-  for at, range in @ranges {
-    invariant every i in 0..at { @ranges[i].window.closes <= latest }
-
-    latest = max(latest, range.window.closes)
-  }
+  for range in @ranges { latest = max(latest, range.window.closes) }
 
   @closed_by = latest
   latest
@@ -433,7 +428,6 @@ fn Shadow.rebalance(edit self, block: Size) {
       proof joining_keeps_the_ranges(given, @blocks, block)
     } else if @blocks[block].ranges.is_empty() {
       @blocks.remove(block)
-      proof around_block(given, block)
       return
     }
   }

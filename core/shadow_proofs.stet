@@ -41,7 +41,6 @@ proof fn one_block_changed(before: [Block], after: [Block], block: Int) {
 
   around_block(before, block)
   around_block(after, block)
-  prove after[..block] == before[..block] and after[block + 1..] == before[block + 1..]
 }
 
 proof fn joining_keeps_the_ranges(apart: [Block], joined: [Block], block: Int) {
@@ -52,7 +51,6 @@ proof fn joining_keeps_the_ranges(apart: [Block], joined: [Block], block: Int) {
 
   around_block(joined, block)
   around_block(apart, block)
-  around_block(apart, block + 1)
 }
 
 // What's at a position in the whole list, and on each side of it.
@@ -84,7 +82,6 @@ proof fn neighbors(blocks: [Block], position: Position) {
   }
 
   around_block(blocks, block)
-  if block + 1 < blocks.size { around_block(blocks, block + 1) }
   if block > 0 { around_block(blocks, block - 1) }
 }
 
@@ -103,7 +100,6 @@ proof fn block_bounds(shadow: Shadow, block: Int) {
   }
 
   if block + 1 < blocks.size {
-    neighbors(blocks, Position { block: block + 1, index: 0 })
     neighbors(blocks, Position { block: block + 1, index: blocks[block + 1].ranges.size - 1 })
   }
 }
@@ -121,8 +117,5 @@ proof fn block_closes_by(shadow: Shadow, block: Int, bound: Int) {
 
   ranges = blocks[block].ranges
   first = flattened(blocks[..block]).size
-  around_block(blocks, block)
-  neighbors(blocks, Position { block, index: ranges.size - 1 })
-  prove every i in first..first + ranges.size { shadow.ranges()[i] == ranges[i - first] }
   flat.ranges_close_by(shadow.ranges(), shadow.size, first, first + ranges.size - 1, bound)
 }

@@ -85,8 +85,6 @@ pub fn Bounds.whole_lines(self, line_size: LineSize, memory_size: Size) -> Bound
     touched_lines(self, first, last, address, line_size)
   }
 
-  proof lines_meet_at(first, line_size, memory_size)
-  proof lines_meet_at(last + line_size, line_size, memory_size)
   Bounds { start: first, end: min(last + line_size, memory_size) }
 }
 
@@ -95,20 +93,6 @@ proof fn compare_lines(edge: Int, address: Int, line_size: LineSize) {
   require edge >= 0, edge % line_size == 0, address >= 0
   claim (line_of(address, line_size) < line_of(edge, line_size)) == (address < edge)
   claim (line_of(address, line_size) <= line_of(edge, line_size)) == (address < edge + line_size)
-
-  unfold line_of(address, line_size)
-  unfold line_of(edge, line_size)
-}
-
-proof fn lines_meet_at(edge: Int, line_size: LineSize, memory_size: Int) {
-  require edge >= 0, edge % line_size == 0
-  claim is_line_edge(edge, line_size, memory_size)
-
-  prove every address in 0..max(edge, memory_size) {
-    (line_of(address, line_size) < line_of(edge, line_size)) == (address < edge)
-  } by {
-    compare_lines(edge, address, line_size)
-  }
 }
 
 proof fn touched_lines(bytes: Bounds, first: Int, last: Int, address: Int, line_size: LineSize) {
@@ -118,14 +102,6 @@ proof fn touched_lines(bytes: Bounds, first: Int, last: Int, address: Int, line_
   claim (first <= address < last + line_size)
     == touches_line(bytes.start, bytes.end, address, line_size)
 
-  compare_lines(first, address, line_size)
   compare_lines(last, address, line_size)
   compare_lines(first, bytes.start, line_size)
-  compare_lines(last, bytes.end - 1, line_size)
-  prove every other in bytes.start..bytes.end {
-    line_of(first, line_size) <= line_of(other, line_size) <= line_of(last, line_size)
-  } by {
-    compare_lines(first, other, line_size)
-    compare_lines(last, other, line_size)
-  }
 }

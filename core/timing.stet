@@ -42,10 +42,7 @@ pub proof fn no_timing_loses_the_data(
     }
   } by {
     timing_is_bounded(machine, run, flag, flag_held, calls)
-    timing_is_bounded(machine, run, data, data_held, calls - 1)
-    timing_is_bounded(machine, run, data, data_held, calls)
     stores_only_advance(machine, run, data, commit - 1, calls - 1)
-    stores_only_advance(machine, run, data, calls - 1, calls)
     stores_only_advance(machine, run, data, calls, run.size)
   }
 }
