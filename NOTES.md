@@ -20,4 +20,5 @@
 - An empty span is accepted anywhere up to the end of memory. Its store or flush counts as a step, and does nothing else.
 - If memory ends inside a line, its last line is short.
 - Within one call, neighboring bytes with the same problem make one finding. Each check reports for itself, so the same bytes may be reported again by a later one, or by `finish` under the mark "end of run".
+- Bytes that wait only for a fence have a different interval from those that still need a flush, since theirs ends at the next fence. So `intervals` lists such neighbors apart, though neither has a `by_fence` yet.
 - An extra fence is never reported.

@@ -66,15 +66,27 @@ Neighboring bytes with the same interval share one range of about 35 bytes, so a
 Scattered stores slow down beyond that: ten times as many took 44 s.
 
 ## What's proved, and what's tested
-Proved, for calls that return:
-- The rules for one byte call it durable exactly when its last store was followed by a flush and then a fence, in a run of any length.
-- If those rules pass a byte of data against a byte of flag, no write-back timing puts the flag's last store in memory before the data's.
-- `store`, `flush` and `check_durable` refuse exactly the spans that aren't inside memory. When they or `check_order` refuse a call, nothing changes.
-- Widening a span to whole lines gives just the lines that it touches.
+These are proved of a real `Checker`, for any size of memory and line, after any list of calls, including refused ones. proved.stet states them against core/machine.stet, which describes the machine one byte at a time.
+- Bytes are called durable exactly when each one's last store was followed by a flush of its line and then a fence.
+- If an ordering passes, no write-back timing puts a byte of the flag's commit in memory before the data's last store. If it fails, some timing does (core/timing.stet).
+- A check reports every byte that fails it, with the right cause, and no other byte.
+- A flush is called redundant for exactly those of its lines that had no store waiting. Without it, their bytes would be just as durable at every later moment.
+- `finish().is_safe()` is true exactly when every check passed and all of memory is durable at the end.
 
-The rest is only tested, including applying those rules to whole spans, merging ranges, each finding's cause and extent, redundant flushes, and that a safe ordering passes:
-- Random runs are compared with a plain version, which reads the whole history again for each byte.
+These are proved of each call:
+- It's refused exactly when a size or a span is bad, or a flag overlaps its data or has never been stored to. A refusal changes nothing.
+- Each store, flush and fence counts as one step, even if its span is empty.
+- Earlier findings are kept. Those that a check or a flush adds are in order of address, are merged with neighbors that have the same problem, and have the call's step, mark and flag.
+- The shadow state has one range, and one more for each byte whose interval differs from its neighbor's.
+- `intervals` covers just the bytes that were stored to, and gives each the interval that the checks go by.
+
+Where the proofs stop:
+- They cover calls that return. Indexes and sums that aren't proved safe are checked at run time, and that every call ends is only tested.
+- They take the machine as it's described above, and a flag's commit to be each byte's first store since it was last durable. A commit that became durable and was overwritten before `check_order` isn't judged. NOTES.md has both questions.
+- They can't tell whether you told the checker of all that your firmware does.
+
+Only tested: which `Misuse` a refusal gives, all printed text, the order and labels of the findings that `finish` adds, the order and merging of `intervals`, and what keeps it fast, which is the sizes of its blocks and that a check skips the durable ones. The times above are printed, and no test limits them.
+
+The tests also check the proved rules in two independent ways:
+- Random runs are compared with a plain version, which reads the whole history again for each byte. Some have over 500 ranges, which fill several blocks.
 - Every program of up to seven operations on a four-byte machine is compared with all of its write-back timings.
-- The merged ranges are compared with a list that has an entry for each address.
-
-Indexes and sums that aren't proved safe are checked at run time.
