@@ -57,14 +57,16 @@ test "thousands of ranges collapse into one block when they're overwritten" {
 
 // The proofs would allow a check to read every block, which makes a long journal's checks
 // quadratic.
-test "a check doesn't read a block that it has already found durable" {
+test "a wide check sums up each block, and a later one goes by that summary" {
   var shadow = Shadow.new(1000)
   for at in 0..1000 by 2 { shadow.set(at, at + 1, window(1)) }
   expect shadow.faults(0, 1000, deadline: 2, now: 2).is_empty()
+  expect shadow.blocks.size > 1 and shadow.blocks.all(block => block.closed_by == 2)
+  expect shadow.is_closed_by(0, deadline: 2) and not shadow.is_closed_by(0, deadline: 1)
 
-  // This goes behind the summaries' backs, so only a check that reads the ranges would see it.
-  for edit block in shadow.blocks { block.ranges[0].window = window(7) }
-  expect shadow.blocks.size > 1 and shadow.faults(0, 1000, deadline: 2, now: 2).is_empty()
+  // This summary is true but loose, so reading the ranges again would give another answer.
+  shadow.blocks[0].closed_by = 9
+  expect not shadow.is_closed_by(0, deadline: 2)
 }
 
 // The blocks are tiny and the windows few, so ranges often merge across a block's edge.
