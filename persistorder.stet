@@ -65,7 +65,8 @@ pub type Checker {
   }
 
 pub fn Checker.new(memory_size: Int, line_size: Int = 64) -> Checker fails Misuse {
-  claim succeeds == (0 <= memory_size <= 1 << 56 and LineSize.of(line_size) is not none)
+  claim succeeds
+    == (0 <= memory_size <= 1 << 56 and 1 <= line_size <= 1 << 56 and line_size.is_power_of_two())
   claim if succeeds {
     result.size() == memory_size
       and result.line_size == line_size

@@ -68,6 +68,13 @@ test "the largest memory can be written whole" {
   expect checker.is_durable(everything) and checker.range_count() == 1
 }
 
+test "a line may be any power of two, and a flush covers just that much" {
+  line_size = 1 << each(0..=56)
+  var checker = Checker(1 << 56, line_size)
+  checker.flush(Span(0, 1))
+  expect checker.problems() == [(:redundant_flush, Span(0, line_size))]
+}
+
 test "a bad machine is refused" {
   size = each(-1, (1 << 56) + 1)
   expect Checker(size) fails Misuse.bad_memory_size(size)
