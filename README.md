@@ -85,7 +85,7 @@ Where the proofs stop:
 - They take the machine as it's described above, and a flag's commit to be each byte's first store since it was last durable. A commit that became durable and was overwritten before `check_order` isn't judged. NOTES.md has both questions.
 - They can't tell whether you told the checker of all that your firmware does.
 
-Only tested: which `Misuse` a refusal gives, all printed text, the order and labels of the findings that `finish` adds, the order and merging of `intervals`, and what keeps it fast, which is the sizes of its blocks and the summaries that let a check skip them. The times above are printed, and no test limits them.
+Only tested: which `Misuse` a refusal gives, all printed text, the order and labels of the findings that `finish` adds, the order and merging of `intervals`, and what keeps it fast, which is the sizes of its blocks and the summaries that let a check skip them. No test limits the times above, but one requires a repeated check of durable memory to take at most a third as long as the first.
 
 The tests also check the proved rules in two independent ways:
 - Random runs are compared with a plain version, which reads the whole history again for each byte. Some have over 500 ranges, which fill several blocks.

@@ -58,6 +58,34 @@ fn scattered(stores: Int) -> Bool {
   was_split and checker.range_count() == 1 and checker.finish().findings.size == 1
 }
 
+fn time_check(edit checker: Checker, bytes: Span) -> Duration {
+  start = Clock.monotonic()
+  checker.check_durable(bytes)
+  Clock.monotonic() - start
+}
+
+data SlowRecheck { first: Duration, again: Duration }
+
+// A first check reads every range, and a second skips the blocks that were all durable. Only the
+// time shows that. Each is the best of many tries, so that a busy machine doesn't fail it.
+fn expect_quick_recheck() {
+  memory = Span(0, 1_000_000)
+  var checker = Checker(memory.size)
+  for at in 0..memory.size by 2 { checker.store(Span(at, 1)) }
+  checker.flush(memory)
+  checker.fence()
+
+  var first = 1h, again = 1h
+  for _ in 0..20 {
+    var unchecked = copy checker
+    first = min(first, time_check(edit unchecked, memory))
+    again = min(again, time_check(edit unchecked, memory))
+  }
+
+  Console.print("a check of 1,000,000 ranges: {first.micros()} us, and again: {again.micros()} us")
+  if again * 3 > first { fail SlowRecheck { first, again } }
+}
+
 data WrongResult { workload: Text }
 
 fn timed(workload: Str, run: fn() -> Bool fails persistorder.Misuse) {
@@ -71,4 +99,5 @@ fn main() {
   timed("5,000,000 commits to a growing journal", () => journal(5_000_000, 5_000_000))
   timed("100,000 commits, each checked with all before it", () => counted_journal(100_000))
   timed("1,000,000 scattered stores, each flushed and fenced", () => scattered(1_000_000))
+  expect_quick_recheck()
 }
