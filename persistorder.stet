@@ -65,8 +65,14 @@ pub type Checker {
   }
 
 pub fn Checker.new(memory_size: Int, line_size: Int = 64) -> Checker fails Misuse {
-  claim succeeds
-    == (0 <= memory_size <= 1 << 56 and 1 <= line_size <= 1 << 56 and line_size.is_power_of_two())
+  claim if not (0 <= memory_size <= 1 << 56) {
+    fails :bad_memory_size(memory_size)
+  } else if not (1 <= line_size <= 1 << 56 and line_size.is_power_of_two()) {
+    fails :bad_line_size(line_size)
+  } else {
+    succeeds
+  }
+
   claim if succeeds {
     result.size() == memory_size
       and result.line_size == line_size
@@ -85,7 +91,7 @@ pub fn Checker.new(memory_size: Int, line_size: Int = 64) -> Checker fails Misus
 
 // Records a write. Its bytes are no longer durable, but the rest of their line is unaffected.
 pub fn Checker.store(edit self, bytes: Span) fails Misuse {
-  claim fails == not is_inside(bytes, @size())
+  claim if is_inside(bytes, @size()) { succeeds } else { fails :outside_memory(bytes) }
   claim if fails { identical(self, old self) }
   claim if succeeds {
     @step == old @step + 1 and identical(self, Checker { ..old self, step: @step, shadow: @shadow })
@@ -106,7 +112,7 @@ pub fn Checker.store(edit self, bytes: Span) fails Misuse {
 
 // Records a flush of every line that the bytes touch, and reports those that didn't need it.
 pub fn Checker.flush(edit self, bytes: Span) fails Misuse {
-  claim fails == not is_inside(bytes, @size())
+  claim if is_inside(bytes, @size()) { succeeds } else { fails :outside_memory(bytes) }
   claim if fails { identical(self, old self) }
   claim if succeeds { @step == old @step + 1 and @now == old @now }
   claim if succeeds {
@@ -185,7 +191,7 @@ pub fn Checker.mark(edit self, text: Str) {
 
 // Requires the bytes to be durable now. Returns whether they are, and reports those that aren't.
 pub fn Checker.check_durable(edit self, bytes: Span) -> ignorable Bool fails Misuse {
-  claim fails == not is_inside(bytes, @size())
+  claim if is_inside(bytes, @size()) { succeeds } else { fails :outside_memory(bytes) }
   claim if fails { identical(self, old self) }
   claim if succeeds {
     @has_checked(old self, bytes, deadline: @now, flag: none, passed: result)
@@ -199,11 +205,18 @@ pub fn Checker.check_durable(edit self, bytes: Span) -> ignorable Bool fails Mis
 // the data or the flag is written again.
 pub fn Checker.check_order(edit self, data: Span, flag: Span) -> ignorable Bool fails Misuse {
   spec opening = (old self).opening(flag.at, flag.end())
-  claim succeeds
-    == (is_inside(data, @size())
-      and is_inside(flag, @size())
-      and opening != not_yet
-      and every address: Int { not (data.holds(address) and flag.holds(address)) })
+  claim if not is_inside(data, @size()) {
+    fails :outside_memory(data)
+  } else if not is_inside(flag, @size()) {
+    fails :outside_memory(flag)
+  } else if (any address: Int { data.holds(address) and flag.holds(address) }) {
+    fails :flag_overlaps_data(flag)
+  } else if opening == not_yet {
+    fails :flag_never_stored(flag)
+  } else {
+    succeeds
+  }
+
   claim if fails { identical(self, old self) }
   claim if succeeds {
     @has_checked(old self, data, deadline: Epoch(opening), flag, passed: result)
@@ -237,7 +250,7 @@ pub fn Checker.finish(take self) -> Report {
 
 // Says whether a power cut now would keep the latest contents of all of these bytes.
 pub fn Checker.is_durable(self, bytes: Span) -> Bool fails Misuse {
-  claim fails == not is_inside(bytes, @size())
+  claim if is_inside(bytes, @size()) { succeeds } else { fails :outside_memory(bytes) }
   claim if succeeds {
     result == every address in bytes.at..bytes.end() { @window_at(address).is_durable(@now) }
   }
@@ -263,7 +276,7 @@ pub fn Checker.is_durable(self, bytes: Span) -> Bool fails Misuse {
 
 // Lists the intervals of those bytes that have been stored to, in order of address.
 pub fn Checker.intervals(self, bytes: Span) -> List<Interval> fails Misuse {
-  claim fails == not is_inside(bytes, @size())
+  claim if is_inside(bytes, @size()) { succeeds } else { fails :outside_memory(bytes) }
   claim if succeeds { @has_intervals(result, bytes.at, bytes.end()) }
 
   Bounds { start, end } = @bounds(bytes)
