@@ -243,6 +243,11 @@ pub fn Checker.finish(take self) -> Report {
       == if 0 <= address < @size() { @window_at(address).problem(@now, @now) } else { none }
   }
 
+  claim are_runs(faults_of(result.findings[@findings.size..]), 0, @size())
+  claim every found in result.findings[@findings.size..] {
+    found.flag is none and found.step == @step and found.mark == "end of run"
+  }
+
   @mark("end of run")
   _ = @check(Bounds { start: 0, end: @shadow.size }, deadline: @now)
   Report { findings: @findings }
