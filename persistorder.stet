@@ -65,6 +65,7 @@ pub type Checker {
   }
 
 pub fn Checker.new(memory_size: Int, line_size: Int = 64) -> Checker fails Misuse {
+  claim terminates
   claim if not (0 <= memory_size <= 1 << 56) {
     fails :bad_memory_size(memory_size)
   } else if not (1 <= line_size <= 1 << 56 and line_size.is_power_of_two()) {
@@ -91,6 +92,7 @@ pub fn Checker.new(memory_size: Int, line_size: Int = 64) -> Checker fails Misus
 
 // Records a write. Its bytes are no longer durable, but the rest of their line is unaffected.
 pub fn Checker.store(edit self, bytes: Span) fails Misuse {
+  claim terminates
   claim if is_inside(bytes, @size()) { succeeds } else { fails :outside_memory(bytes) }
   claim if fails { identical(self, old self) }
   claim if succeeds {
@@ -112,6 +114,7 @@ pub fn Checker.store(edit self, bytes: Span) fails Misuse {
 
 // Records a flush of every line that the bytes touch, and reports those that didn't need it.
 pub fn Checker.flush(edit self, bytes: Span) fails Misuse {
+  claim terminates
   claim if is_inside(bytes, @size()) { succeeds } else { fails :outside_memory(bytes) }
   claim if fails { identical(self, old self) }
   claim if succeeds { @step == old @step + 1 and @now == old @now }
@@ -173,6 +176,7 @@ pub fn Checker.flush(edit self, bytes: Span) fails Misuse {
 
 // Records a fence, which completes every flush so far.
 pub fn Checker.fence(edit self) {
+  claim terminates
   claim @step == old @step + 1 and @now == old @now + 1
   claim identical(self, Checker { ..old self, step: @step, now: @now })
 
@@ -182,6 +186,7 @@ pub fn Checker.fence(edit self) {
 
 // Names the part of the run that starts here, so that its findings can be traced to your code.
 pub fn Checker.mark(edit self, text: Str) {
+  claim terminates
   claim @current_mark == text
     and identical(self, Checker { ..old self, current_mark: @current_mark })
 
@@ -191,6 +196,7 @@ pub fn Checker.mark(edit self, text: Str) {
 
 // Requires the bytes to be durable now. Returns whether they are, and reports those that aren't.
 pub fn Checker.check_durable(edit self, bytes: Span) -> ignorable Bool fails Misuse {
+  claim terminates
   claim if is_inside(bytes, @size()) { succeeds } else { fails :outside_memory(bytes) }
   claim if fails { identical(self, old self) }
   claim if succeeds {
@@ -205,6 +211,7 @@ pub fn Checker.check_durable(edit self, bytes: Span) -> ignorable Bool fails Mis
 // the data or the flag is written again.
 pub fn Checker.check_order(edit self, data: Span, flag: Span) -> ignorable Bool fails Misuse {
   spec opening = (old self).opening(flag.at, flag.end())
+  claim terminates
   claim if not is_inside(data, @size()) {
     fails :outside_memory(data)
   } else if not is_inside(flag, @size()) {
@@ -234,6 +241,7 @@ pub fn Checker.check_order(edit self, data: Span, flag: Span) -> ignorable Bool 
 
 // Ends the run, and requires all that was stored to be durable.
 pub fn Checker.finish(take self) -> Report {
+  claim terminates
   claim has_unsafe(result.findings)
     == (has_unsafe(@findings)
       or any address in 0..@size() { not @window_at(address).is_durable(@now) })
@@ -255,6 +263,7 @@ pub fn Checker.finish(take self) -> Report {
 
 // Says whether a power cut now would keep the latest contents of all of these bytes.
 pub fn Checker.is_durable(self, bytes: Span) -> Bool fails Misuse {
+  claim terminates
   claim if is_inside(bytes, @size()) { succeeds } else { fails :outside_memory(bytes) }
   claim if succeeds {
     result == every address in bytes.at..bytes.end() { @window_at(address).is_durable(@now) }
@@ -281,6 +290,7 @@ pub fn Checker.is_durable(self, bytes: Span) -> Bool fails Misuse {
 
 // Lists the intervals of those bytes that have been stored to, in order of address.
 pub fn Checker.intervals(self, bytes: Span) -> List<Interval> fails Misuse {
+  claim terminates
   claim if is_inside(bytes, @size()) { succeeds } else { fails :outside_memory(bytes) }
   claim if succeeds { @has_intervals(result, bytes.at, bytes.end()) }
 
@@ -305,6 +315,8 @@ pub fn Checker.intervals(self, bytes: Span) -> List<Interval> fails Misuse {
 
 // The size of the shadow state: how many ranges it holds, including those never stored to.
 pub fn Checker.range_count(self) -> Size {
+  claim terminates
+
   // It grows only where one byte's window differs from its neighbor's.
   claim result == 1 + changes_below(@shadow.ranges(), @size())
 
