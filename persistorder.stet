@@ -481,9 +481,7 @@ fn Checker.report(edit self, faults: [Fault], flag: Span? = none) {
     found.flag == flag and found.step == @step and found.mark == @current_mark
   }
 
-  for at, fault in faults {
-    invariant @findings.size == old @findings.size + at and (old @findings).is_prefix_of(@findings)
-
+  for fault in faults {
     @findings.push(Finding {
       problem: fault.problem,
       bytes: fault.bytes,

@@ -46,7 +46,4 @@ proof fn lines_up_to(
   claim every address in needed.start..needed.end { was.line_needs_flush(address) }
 
   prove touches_line(piece.start, piece.end, needed.start, line_size)
-  prove if piece.start < gap_start {
-    touches_line(lines.start, piece.start, gap_start - 1, line_size)
-  }
 }

@@ -80,9 +80,6 @@ proof fn neighbors(blocks: [Block], position: Position) {
   } else {
     at == 0
   }
-
-  around_block(blocks, block)
-  if block > 0 { around_block(blocks, block - 1) }
 }
 
 spec fn block_end(blocks: [Block], size: Int, block: Int) -> Int {
