@@ -74,7 +74,7 @@ These are proved of a real `Checker`, for any size of memory and line, after any
 - `finish().is_safe()` is true exactly when every check passed and all of memory is durable at the end.
 
 These are proved of each call to a `Checker`:
-- It never loops forever.
+- It never loops forever. It never panics either, except in counting the steps, whose limit is 2^56.
 - It's refused exactly when a size or a span is bad, or a flag overlaps its data or has never been stored to. Its `Misuse` names the right cause, and a refusal changes nothing.
 - Each store, flush and fence counts as one step, even if its span is empty.
 - Earlier findings are kept. Those that a check, a flush or `finish` adds are in order of address, are merged with neighbors that have the same problem, and have the call's step, mark and flag.
@@ -82,7 +82,7 @@ These are proved of each call to a `Checker`:
 - `intervals` covers just the bytes that were stored to, and gives each the interval that the checks go by.
 
 Where the proofs stop:
-- They don't rule out a panic. Indexes and sums that aren't proved safe, such as the count of steps, are checked at run time.
+- They don't limit how long a call takes, or rule out running out of memory.
 - They take the machine as it's described above, and a flag's commit to be each byte's first store since it was last durable. A commit that became durable and was overwritten before `check_order` isn't judged. NOTES.md has both questions.
 - They can't tell whether you told the checker of all that your firmware does.
 

@@ -60,12 +60,22 @@ pub type Checker {
 }
   // The ranges cover memory in order, and no two neighbors have the same window.
   claim @shadow.is_sound()
+
+  // Each fence is a step, so the count of fences can't overflow first.
+  claim @now <= @step
+
+  // No window opens in the future.
+  claim every address in 0..@size() {
+    @window_at(address).opens <= @now or @window_at(address) == untouched
+  }
+
   claim every pub method {
     @size() == (old self).size() and @line_size == old @line_size
   }
 
 pub fn Checker.new(memory_size: Int, line_size: Int = 64) -> Checker fails Misuse {
   claim terminates
+  claim never panics
   claim if not (0 <= memory_size <= 1 << 56) {
     fails :bad_memory_size(memory_size)
   } else if not (1 <= line_size <= 1 << 56 and line_size.is_power_of_two()) {
@@ -93,6 +103,7 @@ pub fn Checker.new(memory_size: Int, line_size: Int = 64) -> Checker fails Misus
 // Records a write. Its bytes are no longer durable, but the rest of their line is unaffected.
 pub fn Checker.store(edit self, bytes: Span) fails Misuse {
   claim terminates
+  claim never panics except [Checker.count_step]
   claim if is_inside(bytes, @size()) { succeeds } else { fails :outside_memory(bytes) }
   claim if fails { identical(self, old self) }
   claim if succeeds {
@@ -107,7 +118,7 @@ pub fn Checker.store(edit self, bytes: Span) fails Misuse {
   }
 
   Bounds { start, end } = @bounds(bytes)
-  @step += 1
+  @count_step()
   now = @now
   @shadow.update(start, end, window => window.after_store(now), _ => {})
 }
@@ -115,6 +126,7 @@ pub fn Checker.store(edit self, bytes: Span) fails Misuse {
 // Records a flush of every line that the bytes touch, and reports those that didn't need it.
 pub fn Checker.flush(edit self, bytes: Span) fails Misuse {
   claim terminates
+  claim never panics except [Checker.count_step]
   claim if is_inside(bytes, @size()) { succeeds } else { fails :outside_memory(bytes) }
   claim if fails { identical(self, old self) }
   claim if succeeds { @step == old @step + 1 and @now == old @now }
@@ -141,7 +153,7 @@ pub fn Checker.flush(edit self, bytes: Span) fails Misuse {
 
   spec was = self
   lines = @bounds(bytes).whole_lines(@line_size, @shadow.size)
-  @step += 1
+  @count_step()
   (now, line_size, memory_size) = (@now, @line_size, @shadow.size)
 
   // The redundant lines are the gaps between those that needed the flush.
@@ -177,16 +189,18 @@ pub fn Checker.flush(edit self, bytes: Span) fails Misuse {
 // Records a fence, which completes every flush so far.
 pub fn Checker.fence(edit self) {
   claim terminates
+  claim never panics except [Checker.count_step]
   claim @step == old @step + 1 and @now == old @now + 1
   claim identical(self, Checker { ..old self, step: @step, now: @now })
 
-  @step += 1
+  @count_step()
   @now += 1
 }
 
 // Names the part of the run that starts here, so that its findings can be traced to your code.
 pub fn Checker.mark(edit self, text: Str) {
   claim terminates
+  claim never panics
   claim @current_mark == text
     and identical(self, Checker { ..old self, current_mark: @current_mark })
 
@@ -197,6 +211,7 @@ pub fn Checker.mark(edit self, text: Str) {
 // Requires the bytes to be durable now. Returns whether they are, and reports those that aren't.
 pub fn Checker.check_durable(edit self, bytes: Span) -> ignorable Bool fails Misuse {
   claim terminates
+  claim never panics
   claim if is_inside(bytes, @size()) { succeeds } else { fails :outside_memory(bytes) }
   claim if fails { identical(self, old self) }
   claim if succeeds {
@@ -212,6 +227,7 @@ pub fn Checker.check_durable(edit self, bytes: Span) -> ignorable Bool fails Mis
 pub fn Checker.check_order(edit self, data: Span, flag: Span) -> ignorable Bool fails Misuse {
   spec opening = (old self).opening(flag.at, flag.end())
   claim terminates
+  claim never panics
   claim if not is_inside(data, @size()) {
     fails :outside_memory(data)
   } else if not is_inside(flag, @size()) {
@@ -242,6 +258,7 @@ pub fn Checker.check_order(edit self, data: Span, flag: Span) -> ignorable Bool 
 // Ends the run, and requires all that was stored to be durable.
 pub fn Checker.finish(take self) -> Report {
   claim terminates
+  claim never panics
   claim has_unsafe(result.findings)
     == (has_unsafe(@findings)
       or any address in 0..@size() { not @window_at(address).is_durable(@now) })
@@ -264,6 +281,7 @@ pub fn Checker.finish(take self) -> Report {
 // Says whether a power cut now would keep the latest contents of all of these bytes.
 pub fn Checker.is_durable(self, bytes: Span) -> Bool fails Misuse {
   claim terminates
+  claim never panics
   claim if is_inside(bytes, @size()) { succeeds } else { fails :outside_memory(bytes) }
   claim if succeeds {
     result == every address in bytes.at..bytes.end() { @window_at(address).is_durable(@now) }
@@ -291,6 +309,7 @@ pub fn Checker.is_durable(self, bytes: Span) -> Bool fails Misuse {
 // Lists the intervals of those bytes that have been stored to, in order of address.
 pub fn Checker.intervals(self, bytes: Span) -> List<Interval> fails Misuse {
   claim terminates
+  claim never panics
   claim if is_inside(bytes, @size()) { succeeds } else { fails :outside_memory(bytes) }
   claim if succeeds { @has_intervals(result, bytes.at, bytes.end()) }
 
@@ -316,6 +335,7 @@ pub fn Checker.intervals(self, bytes: Span) -> List<Interval> fails Misuse {
 // The size of the shadow state: how many ranges it holds, including those never stored to.
 pub fn Checker.range_count(self) -> Size {
   claim terminates
+  claim never panics
 
   // It grows only where one byte's window differs from its neighbor's.
   claim result == 1 + changes_below(@shadow.ranges(), @size())
@@ -429,6 +449,9 @@ spec fn is_inside(bytes: Span, memory_size: Int) -> Bool {
   0 <= bytes.at <= bytes.at + bytes.size <= memory_size
 }
 
+// This panics after 2^56 operations, which would take over two years at one each nanosecond.
+fn Checker.count_step(edit self) { @step += 1 }
+
 fn Checker.bounds(self, bytes: Span) -> Bounds fails Misuse {
   Bounds.inside(@shadow.size, bytes) else fail :outside_memory(bytes)
 }
@@ -469,7 +492,8 @@ fn Checker.check(edit self, bytes: Bounds, deadline: Epoch, flag: Span? = none) 
   faults.is_empty()
 }
 
-fn add_gap(edit gaps: List<Fault>, start: Size, end: Size) {
+// This is inline so that the proof that `flush` never panics can see which gaps it's given.
+inline fn add_gap(edit gaps: List<Fault>, start: Size, end: Size) {
   if start < end { add_fault(edit gaps, :redundant_flush, start, end) }
 }
 

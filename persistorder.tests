@@ -68,6 +68,16 @@ test "the largest memory can be written whole" {
   expect checker.is_durable(everything) and checker.range_count() == 1
 }
 
+test "huge neighbors with the same problem make one finding" {
+  half = 1 << 55
+  var checker = Checker(2 * half)
+  checker.store(Span(0, half))
+  checker.fence()
+  checker.store(Span(half, half))
+  expect not checker.check_durable(Span(0, 2 * half))
+  expect checker.problems() == [(:missing_flush, Span(0, 2 * half))]
+}
+
 test "a line may be any power of two, and a flush covers just that much" {
   line_size = 1 << each(0..=56)
   var checker = Checker(1 << 56, line_size)

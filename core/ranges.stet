@@ -34,6 +34,8 @@ pub spec fn are_merged(ranges: [Range], size: Int) -> Bool {
 
 // How many addresses below `end` have a different window from the one before them.
 pub spec fn changes_below(ranges: [Range], end: Int) -> Int {
+  claim 0 <= result < max(end, 1)
+
   if end <= 1 { return 0 }
   is_change = window_in(ranges, end - 2) != window_in(ranges, end - 1)
   changes_below(ranges, end - 1) + if is_change { 1 } else { 0 }

@@ -69,13 +69,11 @@ pub fn Shadow.new(size: Size, block_limit: BlockLimit = 126) -> Shadow {
 }
 
 pub fn Shadow.range_count(self) -> Size {
+  proved require @is_sound()
   claim result == @ranges().size
-  claim if @is_sound() { result == 1 + flat.changes_below(@ranges(), @size) }
+  claim result == 1 + flat.changes_below(@ranges(), @size)
 
-  proof if @is_sound() {
-    flat.one_range_for_each_change(@ranges(), @size, @ranges().size - 1)
-  }
-
+  proof flat.one_range_for_each_change(@ranges(), @size, @ranges().size - 1)
   @blocks.sum(block => block.ranges.size)
 }
 
@@ -278,6 +276,8 @@ fn Shadow.range(self, position: Position) -> edit Range {
 }
 
 fn Shadow.after(self, position: Position) -> Position? {
+  proved require has(@blocks, position)
+
   Position { block, index } = position
   if index + 1 < @blocks[block].ranges.size { return Position { block, index: index + 1 } }
   if block + 1 < @blocks.size { Position { block: block + 1, index: 0 } } else { none }
@@ -301,6 +301,7 @@ fn Shadow.end_of(self, position: Position) -> Size {
 // Returns the position of the range that holds an address.
 fn Shadow.find(self, address: Size) -> Position {
   proved require @is_sound() and address < @size
+  claim never panics
   claim @holds(result, address)
 
   block = @find_block(address)
@@ -310,6 +311,8 @@ fn Shadow.find(self, address: Size) -> Position {
 }
 
 fn Shadow.find_block(self, address: Size) -> Size {
+  proved require @is_sound()
+  claim never panics
   claim result < @blocks.size and @blocks[result].start <= address
   claim result + 1 == @blocks.size or address < @blocks[result + 1].start
 
