@@ -79,14 +79,14 @@ These are proved of each call to a `Checker`:
 - Each store, flush and fence counts as one step, even if its span is empty.
 - Earlier findings are kept. Those that a check, a flush or `finish` adds are in order of address, are merged with neighbors that have the same problem, and have the call's step, mark and flag.
 - The shadow state has one range, and one more for each byte whose interval differs from its neighbor's.
-- `intervals` covers just the bytes that were stored to, and gives each the interval that the checks go by.
+- `intervals` covers just the bytes that were stored to, and gives each the interval that the checks go by. They're in order of address, never overlap, and are split only where the shadow state is.
 
 Where the proofs stop:
 - They don't limit how long a call takes, or rule out running out of memory.
 - They take the machine as it's described above, and a flag's commit to be each byte's first store since it was last durable. A commit that became durable and was overwritten before `check_order` isn't judged. NOTES.md has both questions.
 - They can't tell whether you told the checker of all that your firmware does.
 
-Only tested: all printed text, the order and merging of `intervals`, and what keeps it fast, which is the sizes of its blocks and the summaries that let a check skip them. No test limits the times above, but one requires a repeated check of durable memory to take at most a third as long as the first.
+Only tested: all printed text, and what keeps it fast, which is the sizes of its blocks and the summaries that let a check skip them. No test limits the times above, but one requires a repeated check of durable memory to take at most a third as long as the first.
 
 The tests also check the proved rules in two independent ways:
 - Random runs are compared with a plain version, which reads the whole history again for each byte. Some have over 500 ranges, which fill several blocks.

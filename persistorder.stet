@@ -311,13 +311,19 @@ pub fn Checker.intervals(self, bytes: Span) -> List<Interval> fails Misuse {
   claim terminates
   claim never panics
   claim if is_inside(bytes, @size()) { succeeds } else { fails :outside_memory(bytes) }
-  claim if succeeds { @has_intervals(result, bytes.at, bytes.end()) }
+  claim if succeeds {
+    @has_intervals(result, bytes.at, bytes.end()) and @are_merged(result)
+  }
 
   Bounds { start, end } = @bounds(bytes)
   var intervals = List<Interval>()
   spec var done = start
   @shadow.each(start, end, piece => {
     invariant start <= done and @has_intervals(intervals, start, done)
+    invariant @are_merged(intervals)
+
+    // A piece only ends where the window changes.
+    invariant done == start or done == end or @window_at(done - 1) != @window_at(done)
 
     prove done == piece.start and @shadow.has_piece(piece)
     spec done = piece.end
@@ -388,6 +394,14 @@ spec fn Checker.has_interval(self, interval: Interval) -> Bool {
       } else {
         interval.by_fence is none
       }
+  }
+}
+
+// Whether the intervals are in order, and touch only where the window changes.
+spec fn Checker.are_merged(self, intervals: [Interval]) -> Bool {
+  every i in 1..intervals.size {
+    (edge, next) = (intervals[i - 1].bytes.end(), intervals[i].bytes.at)
+    edge < next or (edge == next and @window_at(edge - 1) != @window_at(edge))
   }
 }
 

@@ -241,9 +241,12 @@ fn Shadow.piece_at(self, position: Position, at: Size, end: Size) -> Piece {
   claim result.start == at
     and result.end == min(end_in(@ranges(), @size, index_of(@blocks, position)), end)
   claim at < result.end and @has_piece(result) and @window_at(at) == result.window
+  claim result.end == min(end, @size) or @window_at(result.end) != result.window
 
+  spec index = index_of(@blocks, position)
   proof neighbors(@blocks, position)
-  proof flat.range_has_its_window(@ranges(), @size, index_of(@blocks, position))
+  proof flat.range_has_its_window(@ranges(), @size, index)
+  proof if index + 1 < @ranges().size { flat.range_has_its_window(@ranges(), @size, index + 1) }
   Piece { start: at, end: min(@end_of(position), end), window: @range(position).window }
 }
 
