@@ -86,6 +86,39 @@ fn expect_quick_recheck() {
   if again * 3 > first { fail SlowRecheck { first, again } }
 }
 
+// Each entry of this journal goes below all the others, and one store then erases them.
+fn time_downward_journal(entries: Int) -> Duration {
+  start = Clock.monotonic()
+  memory = Span(0, entries * slot_size)
+  var checker = Checker(memory.size)
+  for n in reverse 0..entries {
+    entry = Span(n * slot_size, slot_size)
+    checker.store(entry)
+    checker.flush(entry)
+    checker.fence()
+  }
+
+  checker.store(memory)
+  if checker.range_count() != 1 { fail WrongResult { workload: "a downward journal" } }
+  Clock.monotonic() - start
+}
+
+data SlowGrowth {}
+
+// If the time grew with the square of a journal's length, one long one would take up to 32 times as
+// long as the short ones together. It has three tries, so that a busy machine doesn't fail it.
+fn expect_gentle_growth() {
+  for _ in 0..3 {
+    var short = 0s
+    for _ in 0..32 { short += time_downward_journal(200_000) }
+    long = time_downward_journal(32 * 200_000)
+    Console.print("6,400,000 entries in 32 journals: {short.ms()} ms, and in one: {long.ms()} ms")
+    if long <= short * 5 { return }
+  }
+
+  fail SlowGrowth {}
+}
+
 data WrongResult { workload: Text }
 
 fn timed(workload: Str, run: fn() -> Bool fails persistorder.Misuse) {
@@ -100,4 +133,5 @@ fn main() {
   timed("100,000 commits, each checked with all before it", () => counted_journal(100_000))
   timed("1,000,000 scattered stores, each flushed and fenced", () => scattered(1_000_000))
   expect_quick_recheck()
+  expect_gentle_growth()
 }
