@@ -106,3 +106,35 @@ test "it agrees with a list that has a window for each address" (seed: u32) {
     expect found == expected
   }
 }
+
+fn Shadow.largest_block(self) -> Size {
+  @blocks.map(block => block.ranges.size).max() else panic("there's always a block")
+}
+
+// A new range moves the rest of its block, and a split moves the later blocks, which a wide check
+// also steps through. If either kept pace with the ranges, a run would take quadratic time.
+test "the blocks' number and size grow more slowly than the ranges, in any order" (seed: u32) {
+  var rng = random.new(seed), shadow = Shadow.new(1 << 56, block_limit: 4)
+
+  // Each journal grows up or down from a place of its own. Thousands of them are just scattered.
+  var journals = List<(Int, Int)>()
+  for _ in 0..1 << rng.below(15) {
+    journals.push(((1 + rng.below(1 << 30)) << 20, if rng.chance(0.5) { 2 } else { -2 }))
+  }
+
+  var shapes = List<(Size, Size)>()
+  for stores in [2000, 14_000] {
+    for _ in 0..stores {
+      edit journal = journals[rng.below(journals.size)]
+      (at, step) = journal
+      shadow.set(at, at + 1, window(1))
+      journal.0 += step
+    }
+
+    shapes.push((shadow.blocks.size, shadow.largest_block()))
+  }
+
+  // With eight times the ranges, there should be about four times the blocks, each twice as large.
+  // The largest may also have gone from half full to full.
+  expect shapes[1].0 <= 6 * shapes[0].0 and shapes[1].1 <= 6 * shapes[0].1
+}
