@@ -63,7 +63,7 @@ Neighboring bytes with the same interval share one range of about 35 bytes, so a
 | 100,000 commits, each checked with all before it | 100,000 | 0.2 s |
 | 1,000,000 scattered stores, each flushed and fenced | 2,000,000 | 0.9 s |
 
-Scattered stores slow down beyond that: ten times as many took 44 s.
+The last two slow down as the ranges multiply: ten times as many checked commits took 7 s, and ten times as many scattered stores 30 s.
 
 ## What's proved, and what's tested
 These are proved of a real `Checker`, for any size of memory and line, after any list of calls, including refused ones. proved.stet states them against core/machine.stet, which describes the machine one byte at a time.
@@ -86,7 +86,7 @@ Where the proofs stop:
 - They take the machine as it's described above, and a flag's commit to be each byte's first store since it was last durable. A commit that became durable and was overwritten before `check_order` isn't judged. NOTES.md has both questions.
 - They can't tell whether you told the checker of all that your firmware does.
 
-Only tested: all printed text, and what keeps it fast, which is the sizes of its blocks and the summaries that let a check skip them. No test limits the times above, but one requires a repeated check of durable memory to take at most a third as long as the first.
+Only tested: all printed text, and what keeps it fast, which is the sizes of its blocks and the summaries that let a check skip them. No test limits the times above, but one requires a repeated check of durable memory to take at most a third as long as the first. Another requires a long journal to take at most five times as long for each entry as a short one.
 
 The tests also check the proved rules in two independent ways:
 - Random runs are compared with a plain version, which reads the whole history again for each byte. Some have over 500 ranges, which fill several blocks.

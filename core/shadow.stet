@@ -19,11 +19,12 @@ data Block {
 
 data Position { block: Size, index: Size }
 
-type BlockLimit = Size where it >= 4
+type BlockLimit = Int where 4 <= it <= 1024
 
 pub type Shadow {
   pub readonly size: Size,
-  // A block splits when it grows past this. Only the last may have under a quarter as many.
+  // How many ranges a block may have while the blocks are few. Only the last may have under a
+  // quarter as many.
   block_limit: BlockLimit,
   blocks: List<Block>,
   // Where the last update was, and so probably the next. It may be out of date.
@@ -413,6 +414,11 @@ fn Shadow.remove(edit self, position: Position) {
   proof one_block_changed(before, @blocks, position.block)
 }
 
+// A block splits when it grows past this. A split or a join moves all the later blocks, so with a
+// fixed limit, a long run would take quadratic time. It doubles at 1,024 blocks, and again whenever
+// their number quadruples, which keeps that cost in step with that of moving ranges in a block.
+fn Shadow.current_limit(self) -> Int { @block_limit << ((@blocks.size / 512).bit_width() / 2) }
+
 // Brings a block back within its limits, and leaves the blocks before it alone.
 fn Shadow.rebalance(edit self, block: Size) {
   proved require block < @blocks.size
@@ -439,7 +445,7 @@ fn Shadow.rebalance(edit self, block: Size) {
   }
 
   count = @blocks[block].ranges.size
-  if count > @block_limit {
+  if count > @current_limit() {
     spec whole = @blocks
     ranges = @blocks[block].ranges.split_off(count / 2)
     @blocks[block].ranges.shrink_to_fit()  // As a journal grows, this half won't be filled again.
