@@ -37,7 +37,7 @@ A stored byte may be written back at any moment, with or without the rest of its
 |-|-|
 | `Checker(size, line_size: 64)` | Starts a run on up to 2^56 bytes. A line's size is a power of two. |
 | `store(span)`, `flush(span)`, `fence()` | Record an operation. A flush covers every line that the span touches. |
-| `check_order(data, flag)` | Requires the data's latest contents to have been durable before any byte of the flag could be. **Call it after each commit,** before the data or the flag is written again. |
+| `check_order(data, flag)` | Requires the data's latest contents to have been durable before any byte of the flag could be. **Call it after each commit,** once all of its stores are made, and before the data or the flag is written again. |
 | `check_durable(span)` | Requires the bytes to be durable now. |
 | `mark(text)` | Labels the findings from here on. Each also has its step: the number of operations so far. |
 | `finish()` | Requires all that was stored to be durable, and returns the report. `findings` has those so far. |
@@ -45,6 +45,8 @@ A stored byte may be written back at any moment, with or without the rest of its
 | `range_count()` | Returns the size of the shadow state. |
 
 Both checks also return whether they passed. A call fails with a `Misuse` if a span is outside memory, or if a flag overlaps its data or has never been stored to.
+
+`check_order` judges one commit, and doesn't go on watching it. Before you reuse a slot, clear its flag. To check that this was durable in time, swap the spans: call `check_order(data: committed, flag: entry)` after storing the new entry and before setting the flag. The checker doesn't see values, so **it can't tell if you never cleared the flag.**
 
 | Finding | Meaning |
 |-|-|
@@ -65,6 +67,8 @@ Neighboring bytes with the same interval share one range of about 35 bytes, so a
 
 The last two slow down as the ranges multiply: ten times as many checked commits took 7 s, and ten times as many scattered stores 30 s.
 
+Only the checks skip data that's durable. `is_durable`, `intervals` and `flush` read every range in their span, so asking `is_durable` about the whole journal after each of 100,000 commits took 13 s, where `check_durable` took 0.2 s.
+
 ## What's proved, and what's tested
 These are proved of a real `Checker`, for any size of memory and line, after any list of calls, including refused ones. proved.stet states them against core/machine.stet, which describes the machine one byte at a time.
 - Bytes are called durable exactly when each one's last store was followed by a flush of its line and then a fence.
@@ -78,12 +82,12 @@ These are proved of each call to a `Checker`:
 - It's refused exactly when a size or a span is bad, or a flag overlaps its data or has never been stored to. Its `Misuse` names the right cause, and a refusal changes nothing.
 - Each store, flush and fence counts as one step, even if its span is empty.
 - Earlier findings are kept. Those that a check, a flush or `finish` adds are in order of address, are merged with neighbors that have the same problem, and have the call's step, mark and flag.
-- The shadow state has one range, and one more for each byte whose interval differs from its neighbor's.
+- The shadow state has one range, and one more for each byte whose interval differs from its neighbor's. Waiting for a flush and waiting for a fence count as different.
 - `intervals` covers just the bytes that were stored to, and gives each the interval that the checks go by. They're in order of address, never overlap, and are split only where the shadow state is.
 
 Where the proofs stop:
 - They don't limit how long a call takes, or rule out running out of memory.
-- They take the machine as it's described above, and a flag's commit to be each byte's first store since it was last durable. A commit that became durable and was overwritten before `check_order` isn't judged. NOTES.md has both questions.
+- They take the machine as it's described above, and a flag's commit to be each byte's first store since it was last durable. A commit that became durable and was overwritten before `check_order` isn't judged, and nor is a store that comes after the check. NOTES.md has these questions.
 - They can't tell whether you told the checker of all that your firmware does.
 
 Only tested: all printed text, and what keeps it fast, which is the sizes of its blocks and the summaries that let a check skip them. No test limits the times above, but one requires a repeated check of durable memory to take at most a third as long as the first. Another requires a long journal to take at most five times as long for each entry as a short one.

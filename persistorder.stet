@@ -222,8 +222,8 @@ pub fn Checker.check_durable(edit self, bytes: Span) -> ignorable Bool fails Mis
 }
 
 // Requires the latest contents of `data` to have been durable before any byte of `flag` could be.
-// Returns whether they were, and reports those that weren't. Call it after each commit, and before
-// the data or the flag is written again.
+// Returns whether they were, and reports those that weren't. Call it after each commit, once
+// all of its stores are made, and before the data or the flag is written again.
 pub fn Checker.check_order(edit self, data: Span, flag: Span) -> ignorable Bool fails Misuse {
   spec opening = (old self).opening(flag.at, flag.end())
   claim terminates

@@ -145,8 +145,8 @@ test "a run that stores nothing is safe, even with no memory" {
 }
 
 // Runs steps in which D and F store the data and the flag, d and f flush them, and | is a fence.
-// Returns what's wrong with their order.
-fn order_problem(steps: Str) -> Problem? {
+// A ? checks their order.
+fn run_steps(steps: Str) -> Checker {
   var checker = Checker(4096)
   for step in steps.bytes {
     match step {
@@ -154,10 +154,17 @@ fn order_problem(steps: Str) -> Problem? {
       'F' => checker.store(flag)
       'd' => checker.flush(record)
       'f' => checker.flush(flag)
+      '?' => checker.check_order(data: record, flag: flag)
       else => checker.fence()
     }
   }
 
+  checker
+}
+
+// Returns what's wrong with the order once the steps have run.
+fn order_problem(steps: Str) -> Problem? {
+  var checker = run_steps(steps)
   if checker.check_order(data: record, flag: flag) { return none }
   checker.findings.last()?.problem
 }
@@ -182,6 +189,31 @@ test order_problem {
   // The flag is written again. Its first store still counts, unless it had become durable.
   "FDd|Ff|"   => :late_flush
   "Ff|Dd|Ff|" => none
+}
+
+fn is_called_safe(steps: Str) -> Bool { run_steps(steps).finish().is_safe() }
+
+// These verdicts depend on how the open questions in NOTES.md are answered.
+test is_called_safe {
+  // A flag that was durable before its data is only judged if it's checked before its next store.
+  "DFdf|?Ff|?"     => false
+  "DFdf|Ff|?"      => true
+
+  // Data that's stored after its flag is only judged if the check comes later still.
+  "Ff|Dd|?"        => false
+  "Ff|?Dd|"        => true
+
+  // A slot is reused while its old flag is still durable.
+  "Dd|Ff|?Dd|Ff|?" => true
+
+  // A flag commits again before it's durable, so the new data is judged against its first store.
+  "Dd|F?Dd|Ff|?"   => false
+}
+
+test "an ordering the other way round requires a flag to be cleared before its slot is reused" {
+  is_fenced = each(true, false)
+  var checker = run_steps(if is_fenced { "Dd|Ff|?Ff|Dd|" } else { "Dd|Ff|?FfDd|" })
+  expect checker.check_order(data: flag, flag: record) == is_fenced
 }
 
 test "sharing a line doesn't put the data before the flag" {
