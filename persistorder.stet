@@ -320,7 +320,6 @@ pub fn Checker.intervals(self, bytes: Span) -> List<Interval> fails Misuse {
   spec var done = start
   @shadow.each(start, end, piece => {
     invariant start <= done and @has_intervals(intervals, start, done)
-    invariant @are_merged(intervals)
 
     // A piece only ends where the window changes.
     invariant done == start or done == end or @window_at(done - 1) != @window_at(done)

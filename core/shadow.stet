@@ -246,6 +246,8 @@ fn Shadow.piece_at(self, position: Position, at: Size, end: Size) -> Piece {
 
   spec index = index_of(@blocks, position)
   proof neighbors(@blocks, position)
+
+  // This range's addresses have its window, and the next one's have another.
   proof flat.range_has_its_window(@ranges(), @size, index)
   proof if index + 1 < @ranges().size { flat.range_has_its_window(@ranges(), @size, index + 1) }
   Piece { start: at, end: min(@end_of(position), end), window: @range(position).window }
