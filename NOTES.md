@@ -1,11 +1,6 @@
 # Notes
 ## Open questions
-- **Are two stores to one line kept in order?** SPEC.md doesn't say whether a write-back is atomic. We assume that it can tear at any byte, so data needs its flush and fence even if it shares a line with its flag. That may raise a false alarm for a machine whose lines are atomic, but it hides no bug.
-- **Which store to a flag is the commit?** The checker sees addresses and not values, so we take the first store since the flag was last durable. A call that marks a store as the commit would settle both of these:
-  - **It can miss a bug.** Firmware stores an entry and its flag under one fence, stores the flag again, and only then checks. That passes, which is right if the first store cleared the flag, and wrong if it set it. So each commit needs its own check.
-  - **It can raise a false alarm.** A counter that commits twice without becoming durable in between is reported, even if its first value was harmless. So is a wide flag of which the commit rewrites only some bytes.
-- **Should an ordering go on holding after its check?** We judge it once, when it's checked. So a run is called safe if it overwrites an entry while the old flag is still set, or sets and checks a flag before it writes the entry at all. The alternative is to report any store to checked data until its flag has been stored to again and made durable. That would wrongly report a ring whose slots are freed through some other word.
-- **Is a flush redundant if its bytes are stored and flushed again before the fence?** Both are accepted, since each had a store waiting when it was made, though the first could be deleted. The alternative is to report it at the second flush, which means remembering each flush until its fence.
+There are none.
 
 ## Rules that must always hold
 1. My bytes are called durable only once their line was flushed after I stored them, and a fence followed. From then on they are.
@@ -15,15 +10,32 @@
 5. A flush is called redundant only for lines that I can leave out of it without making anything less durable. Its other lines may still need it.
 6. Neighboring bytes with the same interval are kept as one range, so the shadow state doesn't grow with the size of a store.
 7. A call that's refused changes nothing.
+8. A guard reports nothing exactly when, all the time it stands, its data is durable whenever its flag may be set.
+9. Guards never change what's durable, the intervals, the range count, or what other checks and flushes report.
 
 ## Other rules
+- A line can tear at any byte, so data needs its flush and fence even if it shares a line with its flag.
+- `check_order` judges one commit, once, and takes it to be the flag's first store since it was last durable. It can't tell a set from a clear. So it passes a bad commit whose flag became durable and was stored again before the check, and a slot that's rewritten under its old flag. It fails a counter that commits twice without becoming durable in between.
+- Asking whether bytes are durable is read-only.
 - Data that was never stored to passes any check, since memory starts out durable.
-- A flag's bytes that were never stored to are ignored. Its other bytes all count, however old their stores are, so a flag should span only what its commit writes.
+- `check_order` ignores a flag's bytes that were never stored to. Its other bytes all count, however old their stores are, so a flag should span only what its commit writes.
 - Data that's written again after its flag fails the ordering. Once it's durable again, the cause is given as a late flush.
 - If bytes are stored again before they're durable, their interval still starts with the earlier store.
-- A flush is judged when it's made. It isn't reported later if a store cancels it.
-- An empty span is accepted anywhere up to the end of memory. Its store or flush counts as a step, and does nothing else.
+- A flush is judged only when it's made. It isn't reported later if a store cancels it, even if its bytes are flushed again before the fence.
+- An empty span is accepted anywhere up to the end of memory. Its store, clear or flush counts as a step, and does nothing else.
 - If memory ends inside a line, its last line is short.
-- Within one call, neighboring bytes with the same problem make one finding. Each check reports for itself, so the same bytes may be reported again by a later one, or by `finish` under the mark "end of run".
+- Within one call, neighboring bytes with the same problem make one finding. Each check and each guard reports for itself, so the same bytes may be reported again by a later one, or by `finish` under the mark "end of run".
 - Bytes that wait only for a fence have a different interval from those that still need a flush, since theirs ends at the next fence. So `intervals` lists such neighbors apart, though neither has a `by_fence` yet.
 - An extra fence is never reported.
+
+### Guards
+- A guard stands from its declaration until it's dropped, and neither takes a step. Guards may share data or a flag, and one's flag may be another's data. They report in order of declaration.
+- A declaration is refused if a span is outside memory, the two overlap, or the flag is empty. Empty data is accepted, and never reported.
+- Dropping a guard that isn't standing is refused. A guard is known by its spans and its place among the run's declarations, so one from another run is refused unless all of those match.
+- A clear is an ordinary store to every other rule. It clears each guard whose whole flag it covers. Any other store that touches a flag sets it, so two clears that each cover half of a flag both set it.
+- A flag may be set from a set until it has been cleared and all of its bytes are durable at once. Further clears then leave it safely clear, even before they're durable.
+- Each set is judged just after its store, and data that isn't durable is reported as a missing flush or a missing fence.
+- A store or a clear that touches the data while the flag may be set is an overwrite of just the data bytes written, unless it also sets that flag. Its cause goes by the state just before it: the flag is set, its clear needs a flush, or its clear needs a fence.
+- A guard's findings have its flag, and the step and mark of the call. They make the run unsafe, even if the guard is dropped.
+- A declaration says whether the flag is set or, by default, clear, and is believed over any other guard on that flag. A flag that's declared clear but isn't durable has a clear waiting. If the flag may be set, the data is judged at once, as for a commit.
+- A store doesn't visit the guards that it doesn't touch, and a fence takes constant time.
