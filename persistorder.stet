@@ -9,6 +9,7 @@ pub module
 part core/flush_proofs
 
 import ./core/finding { Fault, add_fault, are_runs, faults_of, has_unsafe, problem_at }
+import ./core/guards { Guards, Watch }
 import ./core/ranges { Piece, changes_below }
 import ./core/shadow { Shadow }
 import ./core/span { Bounds, LineSize, is_line_edge, line_of, touches_line }
@@ -18,6 +19,7 @@ pub type Span = span.Span
 pub type Problem = finding.Problem
 pub type Finding = finding.Finding
 pub type Report = finding.Report
+pub type Guard = guards.Guard
 
 // Why a call was refused. It has changed nothing.
 pub type Misuse =
@@ -26,6 +28,8 @@ pub type Misuse =
   | outside_memory(Span)
   | flag_never_stored(Span)
   | flag_overlaps_data(Span)
+  | empty_flag(Span)
+  | guard_not_standing(Guard)
 
 Misuse is Shown {
   fn text(self) -> Text {
@@ -36,6 +40,9 @@ Misuse is Shown {
       :flag_never_stored(flag) => "the flag at {flag.at} must be stored before its order is checked"
       :flag_overlaps_data(flag) =>
         "the flag at {flag.at} overlaps the data that must come before it"
+      :empty_flag(flag) => "the flag at {flag.at} must have at least one byte"
+      :guard_not_standing(guard) =>
+        "the guard on {guard.data} with the flag at {guard.flag.at} isn't standing"
     }
   }
 }
@@ -52,6 +59,7 @@ pub data Interval {
 pub type Checker {
   internal readonly line_size: LineSize,
   shadow: Shadow,
+  guards: Guards = Guards(),
   internal readonly now: Epoch = 0,
   step: Size = 0,
   current_mark: Text = "",
@@ -101,13 +109,18 @@ pub fn Checker.new(memory_size: Int, line_size: Int = 64) -> Checker fails Misus
 }
 
 // Records a write. Its bytes are no longer durable, but the rest of their line is unaffected.
+// It sets each guard whose flag it touches.
 pub fn Checker.store(edit self, bytes: Span) fails Misuse {
   claim terminates
   claim never panics except [Checker.count_step]
   claim if is_inside(bytes, @size()) { succeeds } else { fails :outside_memory(bytes) }
   claim if fails { identical(self, old self) }
   claim if succeeds {
-    @step == old @step + 1 and identical(self, Checker { ..old self, step: @step, shadow: @shadow })
+    @step == old @step + 1 and @now == old @now and @current_mark == old @current_mark
+  }
+
+  claim if succeeds and (old @guards).is_empty() {
+    identical(self, Checker { ..old self, step: @step, shadow: @shadow })
   }
 
   claim if succeeds {
@@ -117,10 +130,7 @@ pub fn Checker.store(edit self, bytes: Span) fails Misuse {
     }
   }
 
-  Bounds { start, end } = @bounds(bytes)
-  @count_step()
-  now = @now
-  @shadow.update(start, end, window => window.after_store(now), _ => {})
+  @write(@bounds(bytes))
 }
 
 // Records a flush of every line that the bytes touch, and reports those that didn't need it.
@@ -206,6 +216,19 @@ pub fn Checker.mark(edit self, text: Str) {
 
   @current_mark.clear()
   @current_mark.add(text)
+}
+
+// Requires `data` to be durable whenever `flag` is set, from now until the guard is dropped.
+pub fn Checker.guard(edit self, data: Span, flag: Span) -> ignorable Guard fails Misuse {
+  watch = Watch { data: @bounds(data), flag: @bounds(flag) }
+  if watch.data.overlaps(watch.flag) { fail :flag_overlaps_data(flag) }
+  if flag.size == 0 { fail :empty_flag(flag) }
+  @guards.add(watch)
+}
+
+// Ends a guard. What it has found still counts.
+pub fn Checker.drop_guard(edit self, guard: Guard) fails Misuse {
+  if not @guards.remove(guard) { fail :guard_not_standing(guard) }
 }
 
 // Requires the bytes to be durable now. Returns whether they are, and reports those that aren't.
@@ -467,6 +490,26 @@ fn Checker.count_step(edit self) { @step += 1 }
 
 fn Checker.bounds(self, bytes: Span) -> Bounds fails Misuse {
   Bounds.inside(@shadow.size, bytes) else fail :outside_memory(bytes)
+}
+
+// Records a store, and has each guard that it touches judge it.
+fn Checker.write(edit self, bytes: Bounds) {
+  @record_store(bytes)
+  if @guards.is_empty() { return }
+  for number in @guards.touched_by(bytes) {
+    watch = @guards.get(number)
+    if watch.flag.overlaps(bytes) { @judge_commit(watch) }
+  }
+}
+
+fn Checker.record_store(edit self, bytes: Bounds) {
+  @count_step()
+  now = @now
+  @shadow.update(bytes.start, bytes.end, window => window.after_store(now), _ => {})
+}
+
+fn Checker.judge_commit(edit self, watch: Watch) {
+  _ = @check(watch.data, deadline: @now, flag: watch.flag.span())
 }
 
 // Returns the first epoch in which any of the bytes might have become durable, or none if they've

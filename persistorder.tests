@@ -322,6 +322,7 @@ test refusal_text {
   :outside_memory(Span(8, -2)) => "the span of -2 bytes at 8 isn't inside memory"
   :flag_never_stored(flag)     => "the flag at 1024 must be stored before its order is checked"
   :flag_overlaps_data(flag)    => "the flag at 1024 overlaps the data that must come before it"
+  :empty_flag(Span(8, 0))      => "the flag at 8 must have at least one byte"
 }
 
 test "bytes that wait for their fence aren't merged with those that wait for a flush" {
@@ -332,4 +333,28 @@ test "bytes that wait for their fence aren't merged with those that wait for a f
     Interval { bytes: Span(0, 64), after_fence: 0, by_fence: none },
     Interval { bytes: Span(64, 64), after_fence: 0, by_fence: none },
   ]
+}
+
+test "a guard that can't mean anything is refused, and changes nothing" {
+  var checker = Checker(4096)
+  checker.store(record)
+  before = copy checker
+  outside = each(Span(4096, 1), Span(-1, 2), Span(4097, 0), Span(8, Int.max_value()))
+  expect checker.guard(outside, flag) fails :outside_memory(outside)
+  expect checker.guard(record, outside) fails :outside_memory(outside)
+  (empty, overlapping) = (Span(each(8, 128, 4096), 0), Span(47, 8))
+  expect checker.guard(record, empty) fails :empty_flag(empty)
+  expect checker.guard(record, overlapping) fails :flag_overlaps_data(overlapping)
+  expect checker == before
+}
+
+test "another run's guard isn't taken for this one's, and its refusal changes nothing" {
+  var checker = Checker(4096), other = Checker(4096)
+  checker.guard(Span(0, 8), flag)
+  foreign = other.guard(record, flag)
+  before = copy checker
+  expect checker.drop_guard(foreign) fails :guard_not_standing(foreign)
+  expect checker == before
+  expect refusal_text(:guard_not_standing(foreign))
+    == "the guard on 48 bytes at 0 with the flag at 1024 isn't standing"
 }

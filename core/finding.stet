@@ -18,7 +18,7 @@ pub table Problem | description: Str {
 pub data Finding {
   problem: Problem,
   bytes: Span,
-  // The flag that the bytes had to come before, if an ordering was being checked.
+  // The flag that the bytes had to come before, if an ordering or a guard found this.
   flag: Span? = none,
   // How many stores, flushes and fences had been recorded.
   step: Size,

@@ -30,6 +30,8 @@ pub fn Bounds.inside(memory_size: Size, bytes: Span) -> Bounds? {
   Bounds { start: at, end: at + size }
 }
 
+pub fn Bounds.span(self) -> Span { Span.between(@start, @end) }
+
 pub fn Bounds.overlaps(self, other: Bounds) -> Bool {
   max(@start, other.start) < min(@end, other.end)
 }

@@ -1,0 +1,91 @@
+// What guards report, as a user sees it.
+
+import persistorder { Checker, Problem, Span }
+
+const entry = Span(0, 96)
+const flag = Span(128, 1)
+
+fn guarded() -> Checker {
+  var checker = Checker(4096)
+  checker.guard(entry, flag)
+  checker
+}
+
+fn persist(edit checker: Checker, bytes: Span) {
+  checker.flush(bytes)
+  checker.fence()
+}
+
+fn good_commit(edit checker: Checker) {
+  for bytes in [entry, flag] {
+    checker.store(bytes)
+    persist(edit checker, bytes)
+  }
+}
+
+fn found(checker: Checker) -> Text { checker.findings.map(finding => "{finding}").join("\n") }
+
+test "a bad commit is reported, even if its flag is stored again" {
+  var checker = guarded()
+  checker.store(entry)
+  checker.flush(entry)
+  checker.mark("commit")
+  for _ in 0..2 {
+    checker.store(flag)
+    persist(edit checker, flag)
+  }
+
+  expect found(checker)
+    == "step 3 (commit): missing fence of 96 bytes at 0, so the flag at 128 may be durable first"
+  expect not checker.finish().is_safe()
+}
+
+test "a store to both the data and the flag is judged just after it's made" {
+  var checker = guarded()
+  good_commit(edit checker)
+  checker.store(Span(90, 39))
+  expect found(checker)
+    == "step 7: missing flush of 6 bytes at 90, so the flag at 128 may be durable first"
+}
+
+test "guards that share a flag report in order of declaration, each for itself" {
+  var checker = Checker(4096)
+  spans = [Span(512, 8), entry, entry, Span(96, 4)]
+  dropped = checker.guard(Span(1024, 8), flag)
+  for data in spans { checker.guard(data, flag) }
+  checker.store(Span(0, 100))
+  checker.store(Span(512, 1024))
+  checker.drop_guard(dropped)
+  checker.store(flag)
+  expect checker.findings.map(finding => finding.bytes) == spans
+}
+
+test "a guard with no data never reports, and an empty store sets no flag" {
+  var checker = Checker(4096)
+  checker.guard(Span(each(0, 129, 4096), 0), Span(128, 2))
+  checker.guard(entry, Span(256, 2))
+  checker.store(Span(0, 200))
+  checker.store(Span(257, 0))
+  expect checker.findings.is_empty()
+}
+
+test "a dropped guard judges no more, but what it found still makes the run unsafe" {
+  var checker = Checker(4096)
+  guard = checker.guard(entry, flag)
+  both = Span(0, 129)
+  checker.store(both)
+  checker.drop_guard(guard)
+  checker.store(both)
+  persist(edit checker, both)
+  report = checker.finish()
+  expect report.findings.map(finding => finding.step) == [1] and not report.is_safe()
+}
+
+test "a guard can't be dropped twice, even if one like it has been declared since" {
+  var checker = Checker(4096)
+  guard = checker.guard(entry, flag)
+  checker.drop_guard(guard)
+  again = checker.guard(entry, flag)
+  expect checker.drop_guard(guard) fails :guard_not_standing(guard)
+  checker.drop_guard(again)
+}
