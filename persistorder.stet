@@ -130,8 +130,12 @@ pub fn Checker.store(edit self, bytes: Span) fails Misuse {
     }
   }
 
-  @write(@bounds(bytes))
+  @write(@bounds(bytes), is_clear: false)
 }
+
+// Records a store that writes "not committed". It clears each guard whose whole flag it covers, and
+// is like any other store in all else.
+pub fn Checker.clear(edit self, bytes: Span) fails Misuse { @write(@bounds(bytes), is_clear: true) }
 
 // Records a flush of every line that the bytes touch, and reports those that didn't need it.
 pub fn Checker.flush(edit self, bytes: Span) fails Misuse {
@@ -218,9 +222,9 @@ pub fn Checker.mark(edit self, text: Str) {
   @current_mark.add(text)
 }
 
-// Requires `data` to be durable whenever `flag` is set, from now until the guard is dropped.
+// Requires `data` to be durable whenever `flag` may be set, from now until the guard is dropped.
 pub fn Checker.guard(edit self, data: Span, flag: Span) -> ignorable Guard fails Misuse {
-  watch = Watch { data: @bounds(data), flag: @bounds(flag) }
+  watch = Watch { data: @bounds(data), flag: @bounds(flag), state: :clear }
   if watch.data.overlaps(watch.flag) { fail :flag_overlaps_data(flag) }
   if flag.size == 0 { fail :empty_flag(flag) }
   @guards.add(watch)
@@ -493,19 +497,56 @@ fn Checker.bounds(self, bytes: Span) -> Bounds fails Misuse {
 }
 
 // Records a store, and has each guard that it touches judge it.
-fn Checker.write(edit self, bytes: Bounds) {
+fn Checker.write(edit self, bytes: Bounds, is_clear: Bool) {
+  if @guards.is_empty() { return @record_store(bytes) }
+
+  // An overwrite goes by the state just before the store, and a commit by that just after.
+  touched = @guards.touched_by(bytes)
+  risks = touched.map(number => @risk(@guards.get(number)))
   @record_store(bytes)
-  if @guards.is_empty() { return }
-  for number in @guards.touched_by(bytes) {
-    watch = @guards.get(number)
-    if watch.flag.overlaps(bytes) { @judge_commit(watch) }
-  }
+  for i, number in touched { @judge_store(number, bytes, is_clear, risks[i]) }
 }
 
 fn Checker.record_store(edit self, bytes: Bounds) {
   @count_step()
   now = @now
   @shadow.update(bytes.start, bytes.end, window => window.after_store(now), _ => {})
+}
+
+// Says what a store to the guard's data would be reported as, or returns none if its flag is safely
+// clear.
+fn Checker.risk(self, watch: Watch) -> Problem? {
+  match watch.state {
+    :set => :overwrite_while_set
+    :clear => none
+    :clearing => {
+      var needs_flush = false, is_durable = true
+      @shadow.each(watch.flag.start, watch.flag.end, piece => {
+        if piece.window.needs_flush() { needs_flush = true }
+        if not piece.window.is_durable(@now) { is_durable = false }
+      })
+
+      if is_durable { return none }
+      if needs_flush { :overwrite_before_flush } else { :overwrite_before_fence }
+    }
+  }
+}
+
+// Has one guard judge the store that was just recorded. `risk` is from before that store.
+fn Checker.judge_store(edit self, number: Int, bytes: Bounds, is_clear: Bool, risk: Problem?) {
+  watch = @guards.get(number)
+  if watch.is_set_by(bytes, is_clear) {
+    @guards.set_state(number, :set)
+    @judge_commit(watch)
+  } else if risk is some(problem) {
+    if watch.flag.overlaps(bytes) { @guards.set_state(number, :clearing) }
+    if watch.data.overlaps(bytes) {
+      written = Span.between(max(watch.data.start, bytes.start), min(watch.data.end, bytes.end))
+      @report([Fault { problem, bytes: written }], watch.flag.span())
+    }
+  } else {
+    @guards.set_state(number, :clear)
+  }
 }
 
 fn Checker.judge_commit(edit self, watch: Watch) {

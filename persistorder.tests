@@ -100,6 +100,7 @@ test "a span outside memory is refused, and changes nothing" {
   checker.store(record)
   before = copy checker
   expect checker.store(bytes) fails :outside_memory(bytes)
+  expect checker.clear(bytes) fails :outside_memory(bytes)
   expect checker.flush(bytes) fails :outside_memory(bytes)
   expect checker.is_durable(bytes) fails :outside_memory(bytes)
   expect checker.intervals(bytes) fails :outside_memory(bytes)

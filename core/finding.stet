@@ -2,25 +2,42 @@
 
 import ./span { Span }
 
-pub table Problem | description: Str {
+pub table Problem        | description: Str {
   // The bytes' line hasn't been flushed since they were last stored.
-  missing_flush   | "missing flush"
+  missing_flush          | "missing flush"
   // It has been flushed, but no fence has followed.
-  missing_fence   | "missing fence"
+  missing_fence          | "missing fence"
 
   // The bytes are durable now, but no fence came between their flush and the store to their flag.
-  late_flush      | "late flush"
+  late_flush             | "late flush"
 
   // These whole lines had no store that was waiting for a flush. That only wastes time.
-  redundant_flush | "redundant flush"
+  redundant_flush        | "redundant flush"
+
+  // A guard's data was written when its flag hadn't been cleared since its last set.
+  overwrite_while_set    | "overwrite"
+  // It had been cleared, but some byte of it needed a flush.
+  overwrite_before_flush | "overwrite"
+  // It had been cleared and flushed, but no fence had followed.
+  overwrite_before_fence | "overwrite"
+}
+
+fn Problem.harm(self, flag: Span) -> Text {
+  match self {
+    :missing_flush | :missing_fence | :late_flush | :redundant_flush =>
+      "so the flag at {flag.at} may be durable first"
+    :overwrite_while_set => "while the flag at {flag.at} is set"
+    :overwrite_before_flush => "before the clear of the flag at {flag.at} is flushed"
+    :overwrite_before_fence => "before the clear of the flag at {flag.at} is fenced"
+  }
 }
 
 pub data Finding {
   problem: Problem,
   bytes: Span,
-  // The flag that the bytes had to come before, if an ordering or a guard found this.
+  // The flag of the ordering or the guard that found this, if any.
   flag: Span? = none,
-  // How many stores, flushes and fences had been recorded.
+  // How many stores, clears, flushes and fences had been recorded.
   step: Size,
   // The text that was last passed to `mark`.
   mark: Text = "",
@@ -29,7 +46,7 @@ pub data Finding {
 Finding is Shown {
   fn text(self) -> Text {
     mark = if @mark.is_empty() { "" } else { " ({@mark})" }
-    harm = if @flag is some(flag) { ", so the flag at {flag.at} may be durable first" } else { "" }
+    harm = if @flag is some(flag) { ", {@problem.harm(flag)}" } else { "" }
     "step {@step}{mark}: {@problem.description} of {@bytes}{harm}"
   }
 }
@@ -47,6 +64,7 @@ pub fn Report.is_safe(self) -> Bool {
 pub spec fn has_unsafe(findings: [Finding]) -> Bool {
   any found in findings {
     found.problem is :missing_flush | :missing_fence | :late_flush
+      or found.problem is :overwrite_while_set | :overwrite_before_flush | :overwrite_before_fence
   }
 }
 

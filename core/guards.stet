@@ -6,8 +6,22 @@ import ./span_index { SpanIndex }
 // What's needed to drop a guard. A run's guards are numbered from 0, in order of declaration.
 pub data Guard { number: Size, data: Span, flag: Span }
 
+pub type FlagState =
+  // It hasn't been cleared since its last set.
+  | set
+  // It has, and may be set until all of its bytes are durable. A fence can't afford to look for the
+  // flags that it settles, so they stay in this state until a store next touches their guard.
+  | clearing
+  // It has been durable since it was cleared.
+  | clear
+
 // What's known of a standing guard.
-pub data Watch { data: Bounds, flag: Bounds }
+pub data Watch { data: Bounds, flag: Bounds, state: FlagState }
+
+// A clear of only part of the flag sets it, like any other store.
+pub fn Watch.is_set_by(self, bytes: Bounds, is_clear: Bool) -> Bool {
+  @flag.overlaps(bytes) and not (is_clear and bytes.start <= @flag.start and @flag.end <= bytes.end)
+}
 
 pub type Guards {
   declared: Size = 0,
@@ -25,6 +39,10 @@ pub fn Guards.get(self, number: Int) -> Watch {
 
 // Lists the numbers of the guards whose data or flag has any of these bytes, in increasing order.
 pub fn Guards.touched_by(self, bytes: Bounds) -> List<Int> { @index.owners_touching(bytes) }
+
+pub fn Guards.set_state(edit self, number: Int, state: FlagState) {
+  @standing[number] = Watch { ..@get(number), state }
+}
 
 pub fn Guards.add(edit self, watch: Watch) -> Guard {
   number = @declared

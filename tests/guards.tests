@@ -1,6 +1,6 @@
 // What guards report, as a user sees it.
 
-import persistorder { Checker, Problem, Span }
+import persistorder { Checker, Problem, Report, Span }
 
 const entry = Span(0, 96)
 const flag = Span(128, 1)
@@ -88,4 +88,98 @@ test "a guard can't be dropped twice, even if one like it has been declared sinc
   again = checker.guard(entry, flag)
   expect checker.drop_guard(guard) fails :guard_not_standing(guard)
   checker.drop_guard(again)
+}
+
+test "a slot may be reused once its clear is durable, even if it's cleared again" {
+  var checker = guarded()
+  good_commit(edit checker)
+  checker.clear(flag)
+  persist(edit checker, flag)
+  checker.clear(flag)
+  good_commit(edit checker)
+  expect checker.findings.is_empty() and checker.finish().is_safe()
+}
+
+test "an overwrite has one of three causes, and each makes the run unsafe" {
+  var checker = guarded()
+  good_commit(edit checker)
+  checker.store(Span(92, 8))
+  checker.clear(flag)
+  checker.store(Span(0, 8))
+  checker.flush(flag)
+  checker.store(Span(0, 8))
+  checker.fence()
+  checker.store(entry)
+  expect found(checker) == """
+    step 7: overwrite of 4 bytes at 92, while the flag at 128 is set
+    step 9: overwrite of 8 bytes at 0, before the clear of the flag at 128 is flushed
+    step 11: overwrite of 8 bytes at 0, before the clear of the flag at 128 is fenced
+    """
+
+  causes: List<Problem> = [:overwrite_while_set, :overwrite_before_flush, :overwrite_before_fence]
+  expect checker.findings.map(finding => finding.problem) == causes
+  for finding in checker.findings {
+    expect finding.flag == flag and not Report { findings: [finding] }.is_safe()
+  }
+}
+
+test "a second clear cancels the flush of the first" {
+  var checker = guarded()
+  good_commit(edit checker)
+  checker.clear(flag)
+  checker.flush(flag)
+  checker.clear(flag)
+  checker.fence()
+  checker.store(entry)
+  expect found(checker)
+    == "step 11: overwrite of 96 bytes at 0, before the clear of the flag at 128 is flushed"
+}
+
+test "a clear of both the data and the flag goes by the state just before it" {
+  both = Span(0, 129)
+  var checker = guarded()
+  checker.store(both)
+  persist(edit checker, both)
+  checker.clear(both)
+  persist(edit checker, both)
+  checker.clear(both)
+  expect found(checker) == """
+    step 1: missing flush of 96 bytes at 0, so the flag at 128 may be durable first
+    step 4: overwrite of 96 bytes at 0, while the flag at 128 is set
+    """
+}
+
+test "a clear of part of a flag sets it, and one guard's flag may be another's data" {
+  outer_flag = Span(192, 8)
+  var checker = guarded()
+  checker.guard(Span(256, 16), outer_flag)
+  checker.guard(flag, outer_flag)
+  checker.store(Span(256, 16))
+  checker.store(flag)
+  checker.flush(flag)
+  checker.clear(Span(192, 4))
+  checker.clear(flag)
+  expect found(checker) == """
+    step 4: missing flush of 16 bytes at 256, so the flag at 192 may be durable first
+    step 4: missing fence of 1 byte at 128, so the flag at 192 may be durable first
+    step 5: overwrite of 1 byte at 128, while the flag at 192 is set
+    """
+}
+
+test "a flag that crosses a line waits for the flush of both" {
+  wide = Span(188, 8)
+  var checker = Checker(4096)
+  checker.guard(entry, wide)
+  checker.store(wide)
+  checker.clear(wide)
+  lines = each([128, 192], [192, 128])
+  for line in lines {
+    checker.flush(Span(line, 1))
+    checker.store(entry)
+    checker.fence()
+  }
+
+  checker.store(entry)
+  expect checker.findings.map(finding => (finding.step, finding.problem))
+    == [(4, :overwrite_before_flush), (7, :overwrite_before_fence)]
 }
