@@ -9,7 +9,7 @@ pub module
 part core/flush_proofs
 
 import ./core/finding { Fault, add_fault, are_runs, faults_of, has_unsafe, problem_at }
-import ./core/guards { Guards, Watch }
+import ./core/guards { FlagState, Guards, Watch }
 import ./core/ranges { Piece, changes_below }
 import ./core/shadow { Shadow }
 import ./core/span { Bounds, LineSize, is_line_edge, line_of, touches_line }
@@ -223,10 +223,14 @@ pub fn Checker.mark(edit self, text: Str) {
 }
 
 // Requires `data` to be durable whenever `flag` may be set, from now until the guard is dropped.
-pub fn Checker.guard(edit self, data: Span, flag: Span) -> ignorable Guard fails Misuse {
-  watch = Watch { data: @bounds(data), flag: @bounds(flag), state: :clear }
+// `is_set` says what was last written to the flag. If it may be set, the data is judged at once.
+pub fn Checker.guard(edit self, data: Span, flag: Span, is_set: Bool = false) -> ignorable Guard
+    fails Misuse {
+  state: FlagState = if is_set { :set } else { :clearing }
+  watch = Watch { data: @bounds(data), flag: @bounds(flag), state }
   if watch.data.overlaps(watch.flag) { fail :flag_overlaps_data(flag) }
   if flag.size == 0 { fail :empty_flag(flag) }
+  if @risk(watch) is not none { @judge_commit(watch) }
   @guards.add(watch)
 }
 

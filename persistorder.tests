@@ -344,8 +344,8 @@ test "a guard that can't mean anything is refused, and changes nothing" {
   expect checker.guard(outside, flag) fails :outside_memory(outside)
   expect checker.guard(record, outside) fails :outside_memory(outside)
   (empty, overlapping) = (Span(each(8, 128, 4096), 0), Span(47, 8))
-  expect checker.guard(record, empty) fails :empty_flag(empty)
-  expect checker.guard(record, overlapping) fails :flag_overlaps_data(overlapping)
+  expect checker.guard(record, empty, is_set: true) fails :empty_flag(empty)
+  expect checker.guard(record, overlapping, is_set: true) fails :flag_overlaps_data(overlapping)
   expect checker == before
 }
 

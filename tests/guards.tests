@@ -183,3 +183,48 @@ test "a flag that crosses a line waits for the flush of both" {
   expect checker.findings.map(finding => (finding.step, finding.problem))
     == [(4, :overwrite_before_flush), (7, :overwrite_before_fence)]
 }
+
+test "a guard starts as it's declared, and refusals take no step" {
+  var checker = Checker(4096)
+  checker.store(entry)
+  guard = checker.guard(entry, flag, is_set: true)
+  checker.drop_guard(guard)
+  expect checker.drop_guard(guard) fails :guard_not_standing(guard)
+  expect checker.guard(entry, Span(95, 1)) fails :flag_overlaps_data(_)
+  expect checker.guard(entry, Span(128, 0)) fails :empty_flag(_)
+  expect checker.guard(entry, Span(4096, 1)) fails :outside_memory(_)
+  checker.store(entry)
+  persist(edit checker, entry)
+  checker.clear(flag)
+  checker.flush(flag)
+  checker.guard(entry, flag, is_set: false)
+  checker.store(entry)
+  expect found(checker) == """
+    step 1: missing flush of 96 bytes at 0, so the flag at 128 may be durable first
+    step 7: overwrite of 96 bytes at 0, before the clear of the flag at 128 is fenced
+    """
+}
+
+test "a flag that's declared clear has its data judged at once just if the clear isn't durable" {
+  is_fenced = each(true, false)
+  var checker = Checker(4096)
+  checker.clear(flag)
+  checker.flush(flag)
+  if is_fenced { checker.fence() }
+  checker.store(entry)
+  checker.mark("boot")
+  checker.guard(entry, flag)
+  expect found(checker)
+    == if is_fenced {
+      ""
+    } else {
+      "step 3 (boot): missing flush of 96 bytes at 0, so the flag at 128 may be durable first"
+    }
+}
+
+test "each guard believes its own declaration, even of a flag that was never stored to" {
+  var checker = guarded()
+  checker.guard(Span(0, 8), flag, is_set: true)
+  checker.store(entry)
+  expect found(checker) == "step 1: overwrite of 8 bytes at 0, while the flag at 128 is set"
+}
