@@ -1,12 +1,18 @@
 // Compares the checker with a plain version, which keeps the whole run and reads it again for each
 // question about each byte. It has no windows, epochs or ranges.
 
-import persistorder { Checker, Finding, Interval, Problem, Span }
+import persistorder { Checker, Finding, Guard, Interval, Problem, Span }
 import random
 
 type Operation = store(Span) | flush(Span) | fence
 
-data History { size: Int, line_size: Int, operations: List<Operation> = [] }
+data History {
+  size: Int,
+  line_size: Int,
+  operations: List<Operation> = [],
+  // The positions of the stores that were clears.
+  clears: List<Int> = [],
+}
 
 fn addresses(bytes: Span) -> List<Int> { List.filled_by(bytes.size, i => bytes.at + i) }
 
@@ -66,6 +72,42 @@ fn History.interval(self, address: Int) -> (Int, Int?)? {
   panic("only a fence makes a byte durable")
 }
 
+// A guard that was declared after `since` operations.
+data Declaration { guard: Guard, data: Span, flag: Span, is_set: Bool, since: Int }
+
+// Says whether the operation at this position sets the flag or clears it, or none if neither.
+fn History.sets(self, at: Int, flag: Span) -> Bool? {
+  :store(bytes) = @operations[at] else return none
+  covered = addresses(flag).count(address => holds(bytes, address))
+  if covered == 0 { none } else { covered < flag.size or not @clears.has(at) }
+}
+
+// Whether the flag hadn't been cleared since its last set, after the first `steps` operations.
+fn History.is_set(self, declared: Declaration, steps: Int) -> Bool {
+  for at in reverse declared.since..steps {
+    if @sets(at, declared.flag) is some(sets) { return sets }
+  }
+
+  declared.is_set
+}
+
+// It may be, unless it has been durable at some moment since its last set was cleared.
+fn History.may_be_set(self, declared: Declaration) -> Bool {
+  for steps in reverse declared.since..@operations.size + 1 {
+    if @is_set(declared, steps) { return true }
+    if addresses(declared.flag).all(address => @lack(address, steps) is none) { return false }
+  }
+
+  true
+}
+
+fn History.overwrite_cause(self, declared: Declaration) -> Problem? {
+  if not @may_be_set(declared) { return none }
+  if @is_set(declared, @operations.size) { return :overwrite_while_set }
+  needs_flush = addresses(declared.flag).any(address => @lack_now(address) == :missing_flush)
+  if needs_flush { :overwrite_before_flush } else { :overwrite_before_fence }
+}
+
 // Asks about each address, and gathers the longest runs that have the same answer.
 fn runs<T: Equal + Copy + Owned>(bytes: Span, answer: fn(Int) -> T?) -> List<(T, Span)> {
   var found = List<(T, Span)>()
@@ -89,6 +131,7 @@ type Trial {
   mark: Text = "",
   // What the checker should have found so far.
   expected: List<Finding> = [],
+  standing: List<Declaration> = [],
 }
 
 fn Trial.new(take rng: random.Rng, size: Int, line_size: Int) -> Trial {
@@ -107,9 +150,43 @@ fn Trial.expect_later(edit self, problems: [(Problem, Span)], flag: Span? = none
   }
 }
 
-fn Trial.store(edit self, bytes: Span) {
-  @checker.store(bytes)
+fn Trial.store(edit self, bytes: Span, is_clear: Bool = false) {
+  causes = @standing.map(declared => @history.overwrite_cause(declared))
+  at = @history.operations.size
+  if is_clear { @checker.clear(bytes) } else { @checker.store(bytes) }
+  if is_clear { @history.clears.push(at) }
   @history.operations.push(:store(bytes))
+  for i, declared in copy @standing {
+    if @history.sets(at, declared.flag) == true {
+      @expect_commit(declared)
+    } else {
+      written = runs(declared.data, address => if holds(bytes, address) { causes[i] } else { none })
+      @expect_later(written, declared.flag)
+    }
+  }
+}
+
+fn Trial.expect_commit(edit self, declared: Declaration) {
+  @expect_later(runs(declared.data, address => @history.lack_now(address)), declared.flag)
+}
+
+fn Trial.guard(edit self, data: Span, flag: Span, is_set: Bool) {
+  if addresses(flag).any(address => holds(data, address)) {
+    expect @checker.guard(data, flag, is_set) fails :flag_overlaps_data(_)
+  } else if flag.size == 0 {
+    expect @checker.guard(data, flag, is_set) fails :empty_flag(_)
+  } else {
+    guard = @checker.guard(data, flag, is_set)
+    declared = Declaration { guard, data, flag, is_set, since: @history.operations.size }
+    @standing.push(declared)
+    if @history.may_be_set(declared) { @expect_commit(declared) }
+  }
+}
+
+fn Trial.drop_random_guard(edit self) {
+  guard = @standing.remove(@rng.below(@standing.size)).guard
+  @checker.drop_guard(guard)
+  expect @checker.drop_guard(guard) fails :guard_not_standing(_)
 }
 
 fn Trial.flush(edit self, bytes: Span) {
@@ -170,6 +247,28 @@ fn Trial.random_call(edit self, wide_chance: F64) {
   }
 }
 
+// Half of the spans are those of standing guards, so that flags are often shared and cleared.
+fn Trial.span_near_guards(edit self) -> Span {
+  if @standing.is_empty() or @rng.chance(0.5) { return @random_span(wide_chance: 0.3) }
+  declared = @standing[@rng.below(@standing.size)]
+  if @rng.chance(0.6) { declared.flag } else { declared.data }
+}
+
+fn Trial.random_guarded_call(edit self) {
+  bytes = @span_near_guards()
+  match @rng.below(16) {
+    0 | 1 => @guard(bytes, @span_near_guards(), is_set: @rng.chance(0.3))
+    2 => if @standing.size > 3 { @drop_random_guard() }
+    3 | 4 => @store(bytes)
+    5..=7 => @store(bytes, is_clear: true)
+    8..=10 => @flush(bytes)
+    11 | 12 => @fence()
+    else => @random_call(wide_chance: 0.3)
+  }
+
+  expect @checker.findings == @expected
+}
+
 fn Trial.finish(take self) {
   // Just after a fence, ranges that look the same from outside have to be one range.
   var fenced = copy self
@@ -199,6 +298,25 @@ test "the findings and intervals agree with a plain reading of the run" (seed: u
   (size, line_size) = (1 + rng.below(24), 1 << rng.below(4))
   var trial = Trial(rng, size, line_size)
   for _ in 0..80 { trial.random_call(wide_chance: 0.3) }
+  trial.finish()
+}
+
+test "they agree as guards come and go, and guards leave the shadow state alone" (seed: u32) {
+  var rng = random.new(seed)
+  (size, line_size) = (1 + rng.below(24), 1 << rng.below(4))
+  var trial = Trial(rng, size, line_size)
+  for _ in 0..120 { trial.random_guarded_call() }
+
+  var unguarded = Checker(size, line_size)
+  for operation in trial.history.operations {
+    match operation {
+      :store(bytes) => unguarded.store(bytes)
+      :flush(bytes) => unguarded.flush(bytes)
+      :fence => unguarded.fence()
+    }
+  }
+
+  expect trial.checker.range_count() == unguarded.range_count()
   trial.finish()
 }
 

@@ -98,3 +98,61 @@ test "every program of up to seven operations gets the verdicts that all of its 
   set_time_limit(120s)
   explore(Machine {}, Checker(4, line_size: 2), 7)
 }
+
+// The same machine, with a guard on its data.
+data Guarded {
+  machine: Machine = Machine {},
+  // Whether each value of the flag means "committed".
+  is_set: List<Bool>,
+  may_be_set: Bool,
+  // Whether there has been a moment when the flag might be set and the data wasn't durable.
+  was_exposed: Bool = false,
+}
+
+fn Guarded.run(edit self, operation: Operation, is_clear: Bool) {
+  @machine.run(operation)
+  if operation == :store(flag) { @is_set.push(not is_clear) }
+  @may_be_set = @is_set[@machine.cache[flag]] or (@may_be_set and not @machine.is_durable(flag))
+  if @may_be_set and not (@machine.is_durable(1) and @machine.is_durable(2)) { @was_exposed = true }
+}
+
+// Whether a power cut now could leave a flag that recovery believes, over data that's out of date.
+fn Guarded.could_tear(self) -> Bool {
+  cache = @machine.cache
+  @machine.possible.any(image => {
+    @is_set[image[flag]] and (image[1] != cache[1] or image[2] != cache[2])
+  })
+}
+
+fn explore_guarded(guarded: Guarded, checker: Checker, steps_left: Int) {
+  has_reported = checker.findings.any(finding => finding.flag is not none)
+  expect has_reported == guarded.was_exposed
+  expect has_reported or not guarded.could_tear()
+  if has_reported or steps_left == 0 { return }
+  for operation in operations {
+    for is_clear in [false, true] {
+      if is_clear and operation != :store(flag) { continue }
+      var next = copy guarded, next_checker = copy checker
+      next.run(operation, is_clear)
+      match operation {
+        :store(address) => if is_clear {
+          next_checker.clear(Span(address, 1))
+        } else {
+          next_checker.store(Span(address, 1))
+        }
+        :flush(line) => next_checker.flush(Span(2 * line, 1))
+        :fence => next_checker.fence()
+      }
+
+      explore_guarded(next, next_checker, steps_left - 1)
+    }
+  }
+}
+
+test "a guard is silent just until its data is exposed, and no power cut before then tears it" {
+  set_time_limit(120s)
+  is_set = each(true, false)
+  var checker = Checker(4, line_size: 2)
+  checker.guard(data_bytes, Span(flag, 1), is_set)
+  explore_guarded(Guarded { is_set: [is_set], may_be_set: is_set }, checker, 7)
+}
