@@ -58,6 +58,62 @@ fn scattered(stores: Int) -> Bool {
   was_split and checker.range_count() == 1 and checker.finish().findings.size == 1
 }
 
+// Each slot has a guard, and they're declared in a shuffled order.
+fn guarded_ring(slots: Int, laps: Int) -> Bool {
+  var checker = Checker(slots * 192), rng = random.new(1)
+  var starts = List.filled_by(slots, slot => slot * 192)
+  rng.shuffle(edit starts)
+  for at in starts { checker.guard(Span(at, 96), Span(at + 128, 1)) }
+  for n in 0..laps * slots {
+    at = n % slots * 192
+    (entry, flag) = (Span(at, 96), Span(at + 128, 1))
+    checker.clear(flag)
+    persist(edit checker, flag)
+    for bytes in [entry, flag] {
+      checker.store(bytes)
+      persist(edit checker, bytes)
+    }
+  }
+
+  checker.finish().findings.is_empty()
+}
+
+fn persist(edit checker: Checker, bytes: Span) {
+  checker.flush(bytes)
+  checker.fence()
+}
+
+// The guards share a flag, their data is nested, and the stores go to the one byte in between. That
+// defeats a search that's only roughly right. Then they're dropped, and the stores cover them all.
+fn time_beside_guards(count: Int) -> Duration {
+  var checker = Checker(1 << 20)
+  guards =
+    List.filled_by(count, n => checker.guard(Span(101, 100_000 + n), Span(0, 100), is_set: true))
+  start = Clock.monotonic()
+  for _ in 0..200_000 {
+    checker.store(Span(100, 1))
+    checker.fence()
+  }
+
+  for guard in guards[1..] { checker.drop_guard(guard) }
+  for _ in 0..200_000 { checker.store(Span(100_101, 200_000)) }
+  if not checker.findings.is_empty() { fail WrongResult { workload: "stores beside guards" } }
+  Clock.monotonic() - start
+}
+
+data SlowGuards {}
+
+// Visiting the guards would make this 1,000 times as slow. It has three tries, for a busy machine.
+fn expect_untouched_guards_are_free() {
+  for _ in 0..3 {
+    (few, many) = (time_beside_guards(100), time_beside_guards(100_000))
+    Console.print("400,000 stores beside 100 guards: {few.ms()} ms, and 100,000: {many.ms()} ms")
+    if many <= few * 20 { return }
+  }
+
+  fail SlowGuards {}
+}
+
 fn time_check(edit checker: Checker, bytes: Span) -> Duration {
   start = Clock.monotonic()
   checker.check_durable(bytes)
@@ -132,6 +188,8 @@ fn main() {
   timed("5,000,000 commits to a growing journal", () => journal(5_000_000, 5_000_000))
   timed("100,000 commits, each checked with all before it", () => counted_journal(100_000))
   timed("1,000,000 scattered stores, each flushed and fenced", () => scattered(1_000_000))
+  timed("1,000,000 commits to a ring of 100,000 guarded slots", () => guarded_ring(100_000, 10))
+  expect_untouched_guards_are_free()
   expect_quick_recheck()
   expect_gentle_growth()
 }
