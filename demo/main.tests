@@ -16,6 +16,13 @@ test "each mistake in the firmware gets its own finding" {
       step 7 (end of run): missing flush of 4 bytes at 92
     safe: it flushes the entry again with the flag
       step 5 (commit): redundant flush of 128 bytes at 0
+    safe: it clears, flushes and fences the old flag, and then reuses the slot
+    UNSAFE: it reuses the slot under its old flag
+      step 8 (write entry): overwrite of 96 bytes at 0, while the flag at 128 is set
+    UNSAFE: it clears the old flag, but doesn't flush it
+      step 9 (write entry): overwrite of 96 bytes at 0, before the clear of the flag at 128 is flushed
+    UNSAFE: it clears and flushes the old flag, but doesn't fence it
+      step 9 (write entry): overwrite of 96 bytes at 0, before the clear of the flag at 128 is fenced
 
     """
 }
