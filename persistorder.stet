@@ -500,10 +500,13 @@ fn Checker.bounds(self, bytes: Span) -> Bounds fails Misuse {
   Bounds.inside(@shadow.size, bytes) else fail :outside_memory(bytes)
 }
 
-// Records a store, and has each guard that it touches judge it.
-fn Checker.write(edit self, bytes: Bounds, is_clear: Bool) {
-  if @guards.is_empty() { return @record_store(bytes) }
+// This is inline so that a run without guards pays for just one test.
+inline fn Checker.write(edit self, bytes: Bounds, is_clear: Bool) {
+  if @guards.is_empty() { @record_store(bytes) } else { @write_guarded(bytes, is_clear) }
+}
 
+// Records a store, and has each guard that it touches judge it.
+fn Checker.write_guarded(edit self, bytes: Bounds, is_clear: Bool) {
   // An overwrite goes by the state just before the store, and a commit by that just after.
   touched = @guards.touched_by(bytes)
   risks = touched.map(number => @risk(@guards.get(number)))
@@ -511,7 +514,7 @@ fn Checker.write(edit self, bytes: Bounds, is_clear: Bool) {
   for i, number in touched { @judge_store(number, bytes, is_clear, risks[i]) }
 }
 
-fn Checker.record_store(edit self, bytes: Bounds) {
+inline fn Checker.record_store(edit self, bytes: Bounds) {
   @count_step()
   now = @now
   @shadow.update(bytes.start, bytes.end, window => window.after_store(now), _ => {})
