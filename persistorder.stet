@@ -6,8 +6,9 @@
 
 pub module
 
-part core/flush_proofs
+part core/flush_proofs, core/guard_proofs
 
+import sorted
 import ./core/finding { Fault, add_fault, are_runs, faults_of, has_unsafe, problem_at }
 import ./core/guards { FlagState, Guards, Watch }
 import ./core/ranges { Piece, changes_below }
@@ -77,6 +78,11 @@ pub type Checker {
     @window_at(address).opens <= @now or @window_at(address) == untouched
   }
 
+  // Each guard is inside memory, and has a flag that's apart from its data.
+  claim every number: Int {
+    if @watch(number) is some(watch) { @can_watch(watch) }
+  }
+
   claim every pub method {
     @size() == (old self).size() and @line_size == old @line_size
   }
@@ -98,6 +104,7 @@ pub fn Checker.new(memory_size: Int, line_size: Int = 64) -> Checker fails Misus
       and result.now == 0
       and result.step == 0
       and result.findings.is_empty()
+      and result.declared() == 0
       and every address in 0..memory_size { result.window_at(address) == untouched }
   }
 
@@ -116,18 +123,7 @@ pub fn Checker.store(edit self, bytes: Span) fails Misuse {
   claim if is_inside(bytes, @size()) { succeeds } else { fails :outside_memory(bytes) }
   claim if fails { identical(self, old self) }
   claim if succeeds {
-    @step == old @step + 1 and @now == old @now and @current_mark == old @current_mark
-  }
-
-  claim if succeeds and (old @guards).is_empty() {
-    identical(self, Checker { ..old self, step: @step, shadow: @shadow })
-  }
-
-  claim if succeeds {
-    every address in 0..@size() {
-      was = (old self).window_at(address)
-      @window_at(address) == if bytes.holds(address) { was.after_store(@now) } else { was }
-    }
+    @has_written(old self, (old self).bounds(bytes), is_clear: false)
   }
 
   @write(@bounds(bytes), is_clear: false)
@@ -135,7 +131,17 @@ pub fn Checker.store(edit self, bytes: Span) fails Misuse {
 
 // Records a store that writes "not committed". It clears each guard whose whole flag it covers, and
 // is like any other store in all else.
-pub fn Checker.clear(edit self, bytes: Span) fails Misuse { @write(@bounds(bytes), is_clear: true) }
+pub fn Checker.clear(edit self, bytes: Span) fails Misuse {
+  claim terminates
+  claim never panics except [Checker.count_step]
+  claim if is_inside(bytes, @size()) { succeeds } else { fails :outside_memory(bytes) }
+  claim if fails { identical(self, old self) }
+  claim if succeeds {
+    @has_written(old self, (old self).bounds(bytes), is_clear: true)
+  }
+
+  @write(@bounds(bytes), is_clear: true)
+}
 
 // Records a flush of every line that the bytes touch, and reports those that didn't need it.
 pub fn Checker.flush(edit self, bytes: Span) fails Misuse {
@@ -144,6 +150,7 @@ pub fn Checker.flush(edit self, bytes: Span) fails Misuse {
   claim if is_inside(bytes, @size()) { succeeds } else { fails :outside_memory(bytes) }
   claim if fails { identical(self, old self) }
   claim if succeeds { @step == old @step + 1 and @now == old @now }
+  claim identical(@guards, old @guards)
   claim if succeeds {
     every address in 0..@size() {
       was = (old self).window_at(address)
@@ -226,8 +233,30 @@ pub fn Checker.mark(edit self, text: Str) {
 // `is_set` says what was last written to the flag. If it may be set, the data is judged at once.
 pub fn Checker.guard(edit self, data: Span, flag: Span, is_set: Bool = false) -> ignorable Guard
     fails Misuse {
+  claim terminates
+  claim never panics except [guards.take_number, sorted.SortedMap.count_one_more]
+  claim if not is_inside(data, @size()) {
+    fails :outside_memory(data)
+  } else if not is_inside(flag, @size()) {
+    fails :outside_memory(flag)
+  } else if (any address: Int { data.holds(address) and flag.holds(address) }) {
+    fails :flag_overlaps_data(flag)
+  } else if flag.size == 0 {
+    fails :empty_flag(flag)
+  } else {
+    succeeds
+  }
+
+  claim if fails { identical(self, old self) }
+  claim if succeeds {
+    result == Guard { number: old @guards.declared, data, flag }
+      and @has_declared(old self, result, is_set)
+  }
+
   state: FlagState = if is_set { :set } else { :clearing }
   watch = Watch { data: @bounds(data), flag: @bounds(flag), state }
+  spec later = max(data.at, flag.at)
+  prove if watch.data.overlaps(watch.flag) { data.holds(later) and flag.holds(later) }
   if watch.data.overlaps(watch.flag) { fail :flag_overlaps_data(flag) }
   if flag.size == 0 { fail :empty_flag(flag) }
   if @risk(watch) is not none { @judge_commit(watch) }
@@ -236,6 +265,18 @@ pub fn Checker.guard(edit self, data: Span, flag: Span, is_set: Bool = false) ->
 
 // Ends a guard. What it has found still counts.
 pub fn Checker.drop_guard(edit self, guard: Guard) fails Misuse {
+  claim terminates
+  claim never panics
+  claim if (old @guards).has(guard) { succeeds } else { fails :guard_not_standing(guard) }
+  claim if fails { identical(self, old self) }
+  claim identical(self, Checker { ..old self, guards: @guards })
+    and @declared() == (old self).declared()
+  claim if succeeds {
+    every number: Int {
+      @watch(number) == if number == guard.number { none } else { (old self).watch(number) }
+    }
+  }
+
   if not @guards.remove(guard) { fail :guard_not_standing(guard) }
 }
 
@@ -444,7 +485,7 @@ internal spec fn Checker.is_same_run(self, before: Checker) -> Bool {
     and every address in 0..@size() { @window_at(address) == before.window_at(address) }
 }
 
-spec fn Checker.added_since(self, before: Checker) -> [Finding] {
+internal spec fn Checker.added_since(self, before: Checker) -> [Finding] {
   @findings[min(before.findings.size, @findings.size)..]
 }
 
@@ -475,6 +516,7 @@ internal spec fn Checker.has_checked(
   passed: Bool,
 ) -> Bool {
   @is_same_run(before)
+    and identical(@guards, before.guards)
     and @adds_findings(before, flag)
     and passed
       == (every address in bytes.at..bytes.end() { before.window_at(address).is_durable(deadline) })
@@ -483,6 +525,159 @@ internal spec fn Checker.has_checked(
       @reported(before, address)
         == if bytes.holds(address) {
           before.window_at(address).problem(deadline, @now)
+        } else {
+          none
+        }
+    }
+}
+
+internal spec fn Checker.declared(self) -> Int { @guards.declared }
+
+// The guard with this number, or none if it isn't standing.
+internal spec fn Checker.watch(self, number: Int) -> Watch? { @guards.watch(number) }
+
+spec fn Checker.can_watch(self, watch: Watch) -> Bool {
+  watch.data.end <= @size()
+    and watch.flag.start < watch.flag.end <= @size()
+    and not watch.data.overlaps(watch.flag)
+}
+
+internal spec fn Checker.may_be_set(self, watch: Watch) -> Bool {
+  watch.state == :set
+    or (watch.state == :clearing and any address in watch.flag.start..watch.flag.end {
+      not @window_at(address).is_durable(@now)
+    })
+}
+
+// What a store to the guard's data would be reported as, if anything.
+internal spec fn Checker.overwrite_cause(self, watch: Watch) -> Problem? {
+  if not @may_be_set(watch) {
+    none
+  } else if watch.state == :set {
+    :overwrite_while_set
+  } else if (any address in watch.flag.start..watch.flag.end {
+    @window_at(address).needs_flush()
+  }) {
+    :overwrite_before_flush
+  } else {
+    :overwrite_before_fence
+  }
+}
+
+// What a guard has to say of an address, if these bytes are written next.
+internal spec fn Checker.verdict(
+  self,
+  watch: Watch,
+  bytes: Bounds,
+  is_clear: Bool,
+  address: Int,
+) -> Problem? {
+  is_written = bytes.start <= address < bytes.end
+  if not watch.data.start <= address < watch.data.end {
+    none
+  } else if watch.is_set_by(bytes, is_clear) {
+    if is_written { :missing_flush } else { @window_at(address).problem(@now, @now) }
+  } else if is_written {
+    @overwrite_cause(watch)
+  } else {
+    none
+  }
+}
+
+// What becomes of a guard, if these bytes are written next.
+internal spec fn Checker.watch_after(self, number: Int, bytes: Bounds, is_clear: Bool) -> Watch? {
+  watch = try @watch(number)
+  if watch.is_set_by(bytes, is_clear) {
+    Watch { ..watch, state: :set }
+  } else if watch.is_touched_by(bytes) and not @may_be_set(watch) {
+    Watch { ..watch, state: :clear }
+  } else if watch.flag.overlaps(bytes) {
+    Watch { ..watch, state: :clearing }
+  } else {
+    watch
+  }
+}
+
+// Whether the findings are all that one guard has to say of the write, in order and merged.
+internal spec fn Checker.is_report(
+  self,
+  findings: [Finding],
+  number: Int,
+  bytes: Bounds,
+  is_clear: Bool,
+) -> Bool {
+  opaque
+  watch = @watch(number) else return findings.size == 0
+  are_runs(faults_of(findings), 0, @size())
+    and (every found in findings { found.flag == watch.flag.span() })
+    and every address: Int {
+      problem_at(faults_of(findings), address) == @verdict(watch, bytes, is_clear, address)
+    }
+}
+
+// Whether they're the reports of the first `count` guards, one after another.
+internal spec fn Checker.are_reports(
+  self,
+  findings: [Finding],
+  count: Int,
+  bytes: Bounds,
+  is_clear: Bool,
+) -> Bool {
+  decreases count
+
+  if count <= 0 { return findings.size == 0 }
+  any cut in 0..findings.size + 1 {
+    @are_reports(findings[..cut], count - 1, bytes, is_clear)
+      and @is_report(findings[cut..], count - 1, bytes, is_clear)
+  }
+}
+
+// Whether the earlier findings were kept, and the new ones have the call's step and mark.
+spec fn Checker.adds_labeled(self, before: Checker) -> Bool {
+  before.findings.is_prefix_of(@findings)
+    and @current_mark == before.current_mark
+    and every found in @added_since(before) { found.step == @step and found.mark == @current_mark }
+}
+
+// What a store or a clear does to memory, whatever guards there are.
+internal spec fn Checker.has_stored(self, before: Checker, bytes: Bounds) -> Bool {
+  @step == before.step + 1
+    and @now == before.now
+    and @size() == before.size()
+    and @line_size == before.line_size
+    and every address in 0..@size() {
+      was = before.window_at(address)
+      @window_at(address)
+        == if bytes.start <= address < bytes.end { was.after_store(@now) } else { was }
+    }
+}
+
+// All that it does. Each guard reports for itself, in order of declaration.
+internal spec fn Checker.has_written(self, before: Checker, bytes: Bounds, is_clear: Bool) -> Bool {
+  @has_stored(before, bytes)
+    and @adds_labeled(before)
+    and before.are_reports(@added_since(before), before.declared(), bytes, is_clear)
+    and @declared() == before.declared()
+    and every number: Int {
+      @watch(number) == before.watch_after(number, bytes, is_clear)
+    }
+}
+
+// What a declaration does. If the flag may be set, it reports each byte of data that isn't durable.
+internal spec fn Checker.has_declared(self, before: Checker, guard: Guard, is_set: Bool) -> Bool {
+  watch = @watch(guard.number) else return false
+  @guards.has(guard)
+    and watch.state == (if is_set { FlagState.set } else { FlagState.clearing })
+    and @declared() == before.declared() + 1
+    and (every other: Int {
+      other == guard.number or @watch(other) == before.watch(other)
+    })
+    and @is_same_run(before)
+    and @adds_findings(before, guard.flag)
+    and every address: Int {
+      @reported(before, address)
+        == if guard.data.holds(address) and before.may_be_set(watch) {
+          before.window_at(address).problem(@now, @now)
         } else {
           none
         }
@@ -502,16 +697,59 @@ fn Checker.bounds(self, bytes: Span) -> Bounds fails Misuse {
 
 // This is inline so that a run without guards pays for just one test.
 inline fn Checker.write(edit self, bytes: Bounds, is_clear: Bool) {
+  proved require bytes.end <= @size()
+
+  proof if @guards.is_empty() {
+    untouched_guards_are_silent(self, [], 0, @declared(), bytes, is_clear)
+  }
+
   if @guards.is_empty() { @record_store(bytes) } else { @write_guarded(bytes, is_clear) }
 }
 
 // Records a store, and has each guard that it touches judge it.
 fn Checker.write_guarded(edit self, bytes: Bounds, is_clear: Bool) {
+  proved require bytes.end <= @size()
+  claim @has_written(old self, bytes, is_clear)
+
+  spec was = self
+
   // An overwrite goes by the state just before the store, and a commit by that just after.
   touched = @guards.touched_by(bytes)
+  prove every number in touched { @watch(number) is not none }
   risks = touched.map(number => @risk(@guards.get(number)))
   @record_store(bytes)
-  for i, number in touched { @judge_store(number, bytes, is_clear, risks[i]) }
+  spec var done = 0
+  for i, number in touched {
+    invariant @has_stored(was, bytes) and @adds_labeled(was) and @declared() == was.declared()
+
+    // The guards below `done` have judged the store, and the others are as they were.
+    invariant done == if i == 0 { 0 } else { touched[i - 1] + 1 }
+    invariant was.are_reports(@added_since(was), done, bytes, is_clear)
+    invariant every other: Int {
+      @watch(other)
+        == if other < done { was.watch_after(other, bytes, is_clear) } else { was.watch(other) }
+    }
+
+    spec before = self
+    prove touched.has(number) and done <= number
+    prove every other in done..number { not touched.has(other) }
+    proof untouched_guards_are_silent(was, @added_since(was), done, number, bytes, is_clear)
+    @judge_store(number, bytes, is_clear, risks[i])
+    proof is_own_report(was, before, self, number, bytes, is_clear)
+    prove @added_since(was) == before.added_since(was) + @added_since(before)
+    proof one_more_report(
+      was,
+      before.added_since(was),
+      @added_since(before),
+      number,
+      bytes,
+      is_clear,
+    )
+    spec done = number + 1
+  }
+
+  prove every other in done..was.declared() { not touched.has(other) }
+  proof untouched_guards_are_silent(was, @added_since(was), done, was.declared(), bytes, is_clear)
 }
 
 inline fn Checker.record_store(edit self, bytes: Bounds) {
@@ -523,12 +761,23 @@ inline fn Checker.record_store(edit self, bytes: Bounds) {
 // Says what a store to the guard's data would be reported as, or returns none if its flag is safely
 // clear.
 fn Checker.risk(self, watch: Watch) -> Problem? {
+  proved require watch.flag.end <= @size()
+  claim result == @overwrite_cause(watch)
+
   match watch.state {
     :set => :overwrite_while_set
     :clear => none
     :clearing => {
       var needs_flush = false, is_durable = true
-      @shadow.each(watch.flag.start, watch.flag.end, piece => {
+      Bounds { start, end } = watch.flag
+      spec var done = start
+      @shadow.each(start, end, piece => {
+        invariant needs_flush == any address in start..done { @window_at(address).needs_flush() }
+        invariant is_durable
+          == every address in start..done { @window_at(address).is_durable(@now) }
+
+        prove done == piece.start and start <= done < piece.end and @window_at(done) == piece.window
+        spec done = piece.end
         if piece.window.needs_flush() { needs_flush = true }
         if not piece.window.is_durable(@now) { is_durable = false }
       })
@@ -541,6 +790,9 @@ fn Checker.risk(self, watch: Watch) -> Problem? {
 
 // Has one guard judge the store that was just recorded. `risk` is from before that store.
 fn Checker.judge_store(edit self, number: Int, bytes: Bounds, is_clear: Bool, risk: Problem?) {
+  proved require @watch(number) is not none
+  claim @has_judged(old self, number, bytes, is_clear, risk)
+
   watch = @guards.get(number)
   if watch.is_set_by(bytes, is_clear) {
     @guards.set_state(number, :set)
@@ -556,7 +808,7 @@ fn Checker.judge_store(edit self, number: Int, bytes: Bounds, is_clear: Bool, ri
   }
 }
 
-fn Checker.judge_commit(edit self, watch: Watch) {
+inline fn Checker.judge_commit(edit self, watch: Watch) {
   _ = @check(watch.data, deadline: @now, flag: watch.flag.span())
 }
 

@@ -1,0 +1,94 @@
+// Why judging just the guards that a store touches gives every guard's report, in order.
+
+part of persistorder
+
+// What `judge_store` does, in terms of the memory just after the store.
+spec fn Checker.has_judged(
+  self,
+  before: Checker,
+  number: Int,
+  bytes: Bounds,
+  is_clear: Bool,
+  risk: Problem?,
+) -> Bool {
+  watch = before.watch(number) else return false
+  is_set = watch.is_set_by(bytes, is_clear)
+  state: FlagState = if is_set {
+    :set
+  } else if risk is none {
+    :clear
+  } else if watch.flag.overlaps(bytes) {
+    :clearing
+  } else {
+    watch.state
+  }
+
+  @is_same_run(before)
+    and @adds_findings(before, watch.flag.span())
+    and @declared() == before.declared()
+    and @watch(number) == Watch { ..watch, state }
+    and (every other: Int { other == number or @watch(other) == before.watch(other) })
+    and every address: Int {
+      @reported(before, address)
+        == if not watch.data.start <= address < watch.data.end {
+          none
+        } else if is_set {
+          before.window_at(address).problem(@now, @now)
+        } else if bytes.start <= address < bytes.end {
+          risk
+        } else {
+          none
+        }
+    }
+}
+
+proof fn is_own_report(
+  was: Checker,
+  before: Checker,
+  after: Checker,
+  number: Int,
+  bytes: Bounds,
+  is_clear: Bool,
+) {
+  require before.has_stored(was, bytes), before.watch(number) == was.watch(number)
+  require was.watch(number) is some(watch)
+    and after.has_judged(before, number, bytes, is_clear, was.overwrite_cause(watch))
+  claim was.is_report(after.added_since(before), number, bytes, is_clear)
+}
+
+proof fn one_more_report(
+  was: Checker,
+  earlier: [Finding],
+  own: [Finding],
+  number: Int,
+  bytes: Bounds,
+  is_clear: Bool,
+) {
+  require number >= 0, was.are_reports(earlier, number, bytes, is_clear)
+  require was.is_report(own, number, bytes, is_clear)
+  claim was.are_reports(earlier + own, number + 1, bytes, is_clear)
+
+  prove (earlier + own)[..earlier.size] == earlier and (earlier + own)[earlier.size..] == own
+}
+
+proof fn untouched_guards_are_silent(
+  was: Checker,
+  findings: [Finding],
+  low: Int,
+  high: Int,
+  bytes: Bounds,
+  is_clear: Bool,
+) {
+  decreases high - low
+  require 0 <= low <= high, was.are_reports(findings, low, bytes, is_clear)
+  require every number in low..high {
+    not (was.watch(number) is some(watch) and watch.is_touched_by(bytes))
+  }
+
+  claim was.are_reports(findings, high, bytes, is_clear)
+
+  if low < high {
+    untouched_guards_are_silent(was, findings, low, high - 1, bytes, is_clear)
+    one_more_report(was, findings, [], high - 1, bytes, is_clear)
+  }
+}
