@@ -2,6 +2,7 @@
 // byte through a run, and knows nothing of windows, epochs or ranges.
 
 import ./finding { Problem }
+import ./guards { Guard }
 import ./span { LineSize, Span, line_of, touches_line }
 
 pub data Machine { size: Size, line_size: LineSize }
@@ -9,10 +10,13 @@ pub data Machine { size: Size, line_size: LineSize }
 // Each call that can change a checker. A span may be any at all, even one that's refused.
 pub type Call =
   | store(Span)
+  | clear(Span)
   | flush(Span)
   | fence
   | check_durable(Span)
   | check_order(Span, Span)
+  | guard(Span, Span, Bool)
+  | drop_guard(Guard)
   | mark(Text)
 
 // A store is known by its place in the run, counting from 1. The first contents are 0.
@@ -30,7 +34,7 @@ pub spec data Byte {
 pub spec fn Machine.has(self, bytes: Span) -> Bool { 0 <= bytes.at <= bytes.end() <= @size }
 
 pub spec fn Machine.stores(self, call: Call, address: Int) -> Bool {
-  call is :store(bytes) and @has(bytes) and bytes.holds(address)
+  call is :store(bytes) | :clear(bytes) and @has(bytes) and bytes.holds(address)
 }
 
 pub spec fn Machine.flushes(self, call: Call, address: Int) -> Bool {
