@@ -204,7 +204,6 @@ fn make_call(edit checker: Checker, _machine: Machine, run: [Call], at: Size) {
       and Bounds.inside(_machine.size, bytes) is some(bounds) {
     follows_write(before, checker, _machine, run, at, bounds, run[at] is :clear(_))
     rules.reports_are_unsafe(_machine, run, at, checker.added_since(before), checker.declared())
-    rules.unsafe_parts(checker.findings, before.findings.size)
   } else if run[at] is :guard(data, flag, is_set) and rules.can_guard(_machine, data, flag) {
     follows_declaration(
       before,

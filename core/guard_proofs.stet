@@ -89,6 +89,5 @@ proof fn untouched_guards_are_silent(
 
   if low < high {
     untouched_guards_are_silent(was, findings, low, high - 1, bytes, is_clear)
-    one_more_report(was, findings, [], high - 1, bytes, is_clear)
   }
 }

@@ -170,7 +170,6 @@ proof fn objects_when_exposed(machine: Machine, run: [Call], at: Int, number: In
   }
 
   standing_is_sound(machine, run, at, number)
-  standing_is_sound(machine, run, at + 1, number)
   what_a_call_unsettles(machine, run, at)
 }
 
@@ -229,9 +228,7 @@ pub proof fn report_is_unsafe(
   claim (findings.size > 0) == has_unsafe(findings)
 
   if findings.last() is some(last) {
-    prove faults_of(findings)[findings.size - 1].bytes == last.bytes
     prove problem_at(faults_of(findings), last.bytes.at) == last.problem
-    prove verdict(machine, run, at, number, last.bytes.at) == last.problem
   }
 }
 
@@ -255,7 +252,6 @@ pub proof fn reports_are_unsafe(
     } by {
       reports_are_unsafe(machine, run, at, findings[..cut], count - 1)
       report_is_unsafe(machine, run, at, findings[cut..], count - 1)
-      unsafe_parts(findings, cut)
     }
   }
 }

@@ -39,8 +39,6 @@ proof fn sets_agree(machine: Machine, call: Call, bytes: Bounds, is_clear: Bool,
     == (watch.flag.overlaps(bytes) and not watch.is_set_by(bytes, is_clear))
 
   prove machine.stores(call, max(watch.flag.start, bytes.start)) or not watch.flag.overlaps(bytes)
-  prove machine.stores(call, watch.flag.start) == (bytes.start <= watch.flag.start < bytes.end)
-  prove machine.stores(call, watch.flag.end - 1) == (bytes.start < watch.flag.end <= bytes.end)
 }
 
 proof fn may_be_set_agrees(
@@ -74,12 +72,12 @@ proof fn guard_follows_write(
   require after.watch(number) == before.watch_after(number, bytes, is_clear)
   claim has_followed_guard(after, machine, run, at + 1, number)
 
-  rules.standing_is_sound(machine, run, at, number)
   if before.watch(number) is some(was) and after.watch(number) is some(watch) {
     sets_agree(machine, run[at], bytes, is_clear, was)
     may_be_set_agrees(before, machine, run, at, was)
-    may_be_set_agrees(after, machine, run, at + 1, watch)
-    rules.what_a_call_unsettles(machine, run, at)
+
+    // Only a store to a flag can unsettle it, which is why it's enough to look at it just before
+    // one.
     prove machine.are_durable(run, at + 1, was.flag.span())
       == (machine.are_durable(run, at, was.flag.span()) and not was.flag.overlaps(bytes))
   }
@@ -103,12 +101,7 @@ proof fn guard_follows_other_call(
   claim has_followed_guard(after, machine, run, at + 1, number)
 
   rules.standing_is_sound(machine, run, at, number)
-  if before.watch(number) is some(watch) {
-    may_be_set_agrees(before, machine, run, at, watch)
-    may_be_set_agrees(after, machine, run, at + 1, watch)
-    rules.what_a_call_unsettles(machine, run, at)
-    prove not machine.stores(run[at], watch.flag.start)
-  }
+  if before.watch(number) is some(watch) { may_be_set_agrees(before, machine, run, at, watch) }
 }
 
 proof fn verdicts_agree(
@@ -130,10 +123,8 @@ proof fn verdicts_agree(
       == rules.verdict(machine, run, at, number, address)
   }
 
-  rules.standing_is_sound(machine, run, at, number)
   sets_agree(machine, run[at], bytes, is_clear, watch)
   windows_say_what_bytes_lack(before, machine, run, at)
-  rules.what_a_call_unsettles(machine, run, at)
   prove rules.needs_flush(machine, run, at, watch.flag.span())
     == any address in watch.flag.start..watch.flag.end { before.window_at(address).needs_flush() }
 }
@@ -155,7 +146,6 @@ proof fn reports_agree(
   claim rules.are_reports(machine, run, at, findings, count)
 
   if count > 0 {
-    prove has_followed_guard(before, machine, run, at, count - 1)
     if before.watch(count - 1) is some(watch) {
       verdicts_agree(before, machine, run, at, bytes, is_clear, count - 1, watch)
     }
@@ -179,11 +169,7 @@ proof fn old_guards_are_silent(machine: Machine, run: [Call], at: Int, count: In
   require 0 <= count <= rules.declared(machine, run, at)
   claim rules.are_reports(machine, run, at, [], count)
 
-  if count > 0 {
-    old_guards_are_silent(machine, run, at, count - 1)
-    prove rules.is_report(machine, run, at, [], count - 1)
-    rules.one_more_report(machine, run, at, [], [], count - 1)
-  }
+  if count > 0 { old_guards_are_silent(machine, run, at, count - 1) }
 }
 
 proof fn follows_write(
@@ -232,28 +218,16 @@ proof fn follows_declaration(
   claim has_followed_guards(after, machine, run, at + 1)
   claim rules.are_reports(machine, run, at, after.added_since(before), after.declared())
 
-  prove has_followed(after, machine, run, at + 1)
-
-  rules.standing_is_sound(machine, run, at, guard.number)
-  rules.what_a_call_unsettles(machine, run, at)
   if after.watch(guard.number) is some(watch) {
     may_be_set_agrees(after, machine, run, at + 1, watch)
-    prove before.may_be_set(watch) == after.may_be_set(watch)
   }
 
-  prove has_followed_guard(after, machine, run, at + 1, guard.number)
   prove every number: Int {
     if number != guard.number { has_followed_guard(after, machine, run, at + 1, number) }
-  } by {
-    guard_follows_other_call(before, after, machine, run, at, number)
   }
 
   windows_say_what_bytes_lack(before, machine, run, at)
-  prove every address: Int {
-    after.reported(before, address) == rules.verdict(machine, run, at, guard.number, address)
-  }
 
-  prove rules.is_report(machine, run, at, after.added_since(before), guard.number)
   old_guards_are_silent(machine, run, at, guard.number)
   rules.one_more_report(machine, run, at, [], after.added_since(before), guard.number)
 }
@@ -282,7 +256,6 @@ proof fn follows_other_call(
   claim rules.are_reports(machine, run, at, [], after.declared())
 
   prove every number: Int { has_followed_guard(after, machine, run, at + 1, number) } by {
-    prove has_followed_guard(before, machine, run, at, number)
     if after.watch(number) == before.watch(number) {
       guard_follows_other_call(before, after, machine, run, at, number)
     }

@@ -160,21 +160,9 @@ pub proof fn redundant_flush_can_go(
   claim machine.byte(run + [Call.flush(bytes)] + rest, calls, address)
     == machine.byte(run + [Call.mark("")] + rest, calls, address)
 
-  later_calls_are_ignored(machine, run, run + [Call.flush(bytes)] + rest, run.size, address)
   if calls > 0 {
     redundant_flush_can_go(machine, run, bytes, rest, address, calls - 1)
   }
-}
-
-proof fn later_calls_are_ignored(
-  machine: Machine,
-  run: [Call],
-  longer: [Call],
-  calls: Int,
-  address: Int,
-) {
-  require run.is_prefix_of(longer), 0 <= calls <= run.size
-  claim machine.byte(longer, calls, address) == machine.byte(run, calls, address)
 }
 
 proof fn what_a_byte_remembers(machine: Machine, run: [Call], calls: Int, address: Int) {

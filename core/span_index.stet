@@ -147,6 +147,4 @@ fn add_owners(edit owners: List<Int>, tiles: Tiles, low: Int, high: Int) {
 
     owners.push(tile.key.1)
   }
-
-  prove every tile in all { owners.has(tile.key.1) }
 }
