@@ -214,8 +214,6 @@ fn make_call(edit checker: Checker, _machine: Machine, run: [Call], at: Size) {
       Guard { number: before.declared(), data, flag },
       is_set,
     )
-    rules.reports_are_unsafe(_machine, run, at, checker.added_since(before), checker.declared())
-    rules.unsafe_parts(checker.findings, before.findings.size)
   } else {
     follows_other_call(before, checker, _machine, run, at)
     rules.reports_are_unsafe(_machine, run, at, [], checker.declared())

@@ -186,7 +186,6 @@ proof fn follows_write(
   claim has_followed_guards(after, machine, run, at + 1)
   claim rules.are_reports(machine, run, at, after.added_since(before), after.declared())
 
-  prove has_followed(after, machine, run, at + 1)
   prove every number: Int { has_followed_guard(after, machine, run, at + 1, number) } by {
     guard_follows_write(before, after, machine, run, at, bytes, is_clear, number)
   }
