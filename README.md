@@ -1,7 +1,7 @@
 # persistorder
 A Stet package that watches stores, flushes and fences to simulated persistent memory, and reports data that might not be durable when its commit flag is. One run covers every write-back timing, so there's no need to try crashes one at a time.
 
-Add it with `stet add PATH/TO/THIS/FOLDER local/persistorder`. Then tell a `Checker` what your firmware does to memory:
+Add it with `stet add PATH/TO/THIS/FOLDER local/persistorder`. Declare a *guard* for each entry and the flag that commits it. Then tell the `Checker` what your firmware does to memory, and it judges every store:
 
 ```stet
 import local/persistorder { Checker, Span }
@@ -10,14 +10,21 @@ fn main() -> u8 {
   var memory = Checker(4096)
   entry = Span(0, 96)  // 96 bytes at address 0.
   committed = Span(128, 1)
+  memory.guard(data: entry, flag: committed)
 
-  memory.store(entry)
-  memory.flush(entry)
-  // The bug: memory.fence() belongs here.
-  memory.store(committed)
-  memory.flush(committed)
-  memory.fence()
-  memory.check_order(data: entry, flag: committed)
+  for _ in 0..2 {
+    // Free the slot. A clear is a store that writes "not committed".
+    memory.clear(committed)
+    memory.flush(committed)
+    // The bug: memory.fence() belongs here.
+
+    // Write the entry, and then commit it.
+    for bytes in [entry, committed] {
+      memory.store(bytes)
+      memory.flush(bytes)
+      memory.fence()
+    }
+  }
 
   report = memory.finish()
   Console.print("{report}")
@@ -25,10 +32,21 @@ fn main() -> u8 {
 }
 ```
 ```text
-step 5: late flush of 96 bytes at 0, so the flag at 128 may be durable first
+step 11: overwrite of 96 bytes at 0, before the clear of the flag at 128 is fenced
 ```
 
-demo/main.stet tries five versions of a cash machine's journal. To see it, run `stet build demo/main.stet -o tmp/demo && tmp/demo`.
+The first entry was fine, but a power cut while the second is written could leave a torn entry under the old flag.
+
+demo/main.stet tries five ways to commit to a cash machine's journal, and four ways to reuse a slot. To see it, run `stet build demo/main.stet -o tmp/demo && tmp/demo`.
+
+## Guards
+A guard requires its data to be durable whenever its flag *may be set*. That's from a set until the flag has been cleared and all of its bytes are durable. After that, further clears leave it safely clear.
+- A `clear` that covers the whole flag clears it. **Any other store that touches the flag sets it,** including a clear of only part.
+- Each set is a commit, and data that isn't durable just after it is reported.
+- Any other store or clear to the data is reported as an overwrite, if the flag may be set.
+- A flag starts out clear, unless you pass `is_set: true`. If it's declared clear but isn't durable, that clear is still waiting. If it may be set, the data is judged at once.
+
+Guards may share data or a flag, and one's flag may be another's data. Each reports for itself, in order of declaration.
 
 ## The machine
 A stored byte may be written back at any moment, with or without the rest of its line. It's durable once its line has been flushed and a fence has followed, and until it's written again. Memory starts out durable. The checker follows addresses, and doesn't keep the values that you store.
@@ -36,7 +54,8 @@ A stored byte may be written back at any moment, with or without the rest of its
 | Call | What it does |
 |-|-|
 | `Checker(size, line_size: 64)` | Starts a run on up to 2^56 bytes. A line's size is a power of two. |
-| `store(span)`, `flush(span)`, `fence()` | Record an operation. A flush covers every line that the span touches. |
+| `guard(data, flag, is_set: false)` | Declares a guard, and returns a `Guard`. It stands until you pass that to `drop_guard`, and what it has found counts even then. |
+| `store(span)`, `clear(span)`, `flush(span)`, `fence()` | Record an operation. Except to a guard, a clear is an ordinary store. A flush covers every line that the span touches. |
 | `check_order(data, flag)` | Requires the data's latest contents to have been durable before any byte of the flag could be. **Call it after each commit,** once all of its stores are made, and before the data or the flag is written again. |
 | `check_durable(span)` | Requires the bytes to be durable now. |
 | `mark(text)` | Labels the findings from here on. Each also has its step: the number of operations so far. |
@@ -44,9 +63,9 @@ A stored byte may be written back at any moment, with or without the rest of its
 | `is_durable(span)`, `intervals(span)` | Say whether bytes are durable, and between which fences they might become so. They report nothing. |
 | `range_count()` | Returns the size of the shadow state. |
 
-Both checks also return whether they passed. A call fails with a `Misuse` if a span is outside memory, or if a flag overlaps its data or has never been stored to.
+Both checks also return whether they passed. A call fails with a `Misuse` if a span is outside memory, or if a flag overlaps its data. So does a guard with an empty flag, a drop of a guard that isn't standing, and a `check_order` whose flag has never been stored to.
 
-`check_order` judges one commit, and doesn't go on watching it. Before you reuse a slot, clear its flag. To check that this was durable in time, swap the spans: call `check_order(data: committed, flag: entry)` after storing the new entry and before setting the flag. The checker doesn't see values, so **it can't tell if you never cleared the flag.**
+`check_order` judges one commit, and doesn't go on watching it. **It can't tell a set from a clear,** so it passes a slot that's rewritten under its old flag, and a bad commit whose flag became durable and was stored again before the check. A guard catches both.
 
 | Finding | Meaning |
 |-|-|
@@ -54,44 +73,52 @@ Both checks also return whether they passed. A call fails with a `Misuse` if a s
 | `missing_fence` | It has, but no fence has followed. |
 | `late_flush` | The bytes are durable now, but weren't yet when the flag was stored. |
 | `redundant_flush` | These lines had no store waiting for a flush. That wastes time, but the run is still safe. |
+| `overwrite_while_set` | A guard's data was written, and its flag hadn't been cleared since its last set. |
+| `overwrite_before_flush` | It had been cleared, but some byte of it needed a flush. |
+| `overwrite_before_fence` | It had been cleared and flushed, but no fence had followed. |
 
 ## Speed
-Neighboring bytes with the same interval share one range of about 35 bytes, so a store's cost depends on how many ranges it meets and not on its size. A fence takes constant time. test/large.stet gave these times on one core, where a commit is seven operations and a check:
+Neighboring bytes with the same interval share one range of about 35 bytes, so a store's cost depends on how many ranges it meets and not on its size. A fence takes constant time. A store finds the guards that it touches without visiting any others, by one lookup for each power of two among the sizes of their spans. test/large.stet gave these times on one core, where a commit is seven operations and a check, or with guards, nine operations:
 
 | Workload | Ranges | Time |
 |-|-:|-:|
 | 5,000,000 commits to a ring of 1,024 slots | 2,048 | 0.7 s |
 | 5,000,000 commits to a growing journal | 10,000,000 | 0.8 s |
+| 1,000,000 commits to a ring of 100,000 guarded slots | 400,000 | 0.9 s |
 | 100,000 commits, each checked with all before it | 100,000 | 0.2 s |
 | 1,000,000 scattered stores, each flushed and fenced | 2,000,000 | 0.9 s |
 
 The last two slow down as the ranges multiply: ten times as many checked commits took 7 s, and ten times as many scattered stores 30 s.
 
-Only the checks skip data that's durable. `is_durable`, `intervals` and `flush` read every range in their span, so asking `is_durable` about the whole journal after each of 100,000 commits took 13 s, where `check_durable` took 0.2 s.
+Only the checks and a guard's commits skip data that's durable. `is_durable`, `intervals` and `flush` read every range in their span, so asking `is_durable` about the whole journal after each of 100,000 commits took 13 s, where `check_durable` took 0.2 s.
 
 ## What's proved, and what's tested
-These are proved of a real `Checker`, for any size of memory and line, after any list of calls, including refused ones. proved.stet states them against core/machine.stet, which describes the machine one byte at a time.
+These are proved of a real `Checker`, for any size of memory and line, after any list of calls, including refused ones. proved.stet states them against core/machine.stet, which describes the machine one byte at a time, and core/guard_rules.stet, which follows one guard at a time.
+- A guard reports nothing exactly when, all the time it stands, its data is durable whenever its flag may be set.
+- A store, a clear or a declaration adds each guard's findings in order of declaration, and nothing else. They name just the bytes at fault, with the right cause and the guard's flag.
 - Bytes are called durable exactly when each one's last store was followed by a flush of its line and then a fence.
 - If an ordering passes, no write-back timing puts a byte of the flag's commit in memory before the data's last store. If it fails, some timing does (core/timing.stet).
 - A check reports every byte that fails it, with the right cause, and no other byte.
 - A flush is called redundant for exactly those of its lines that had no store waiting. Without it, their bytes would be just as durable at every later moment.
-- `finish().is_safe()` is true exactly when every check passed and all of memory is durable at the end.
+- `finish().is_safe()` is true exactly when every check passed, no guard reported anything, and all of memory is durable at the end.
 
 These are proved of each call to a `Checker`:
-- It never loops forever. It never panics either, except in counting the steps, whose limit is 2^56.
-- It's refused exactly when a size or a span is bad, or a flag overlaps its data or has never been stored to. Its `Misuse` names the right cause, and a refusal changes nothing.
-- Each store, flush and fence counts as one step, even if its span is empty.
-- Earlier findings are kept. Those that a check, a flush or `finish` adds are in order of address, are merged with neighbors that have the same problem, and have the call's step, mark and flag.
+- It never loops forever. It never panics either, except in counting the steps or the guards, whose limit is 2^56, or the entries in the guards' index, whose limit is 2^48.
+- It's refused exactly when a size or a span is bad, a flag overlaps its data, a guard's flag is empty, an ordering's has never been stored to, or a dropped guard isn't standing. Its `Misuse` names the right cause, and a refusal changes nothing.
+- Each store, clear, flush and fence counts as one step, even if its span is empty. Declaring or dropping a guard doesn't.
+- Guards change no byte's interval. So they don't change what's durable, the range count, or what checks and flushes report.
+- Earlier findings are kept. Those that a check, a flush, one guard or `finish` adds are in order of address, are merged with neighbors that have the same problem, and have the call's step, mark and flag.
 - The shadow state has one range, and one more for each byte whose interval differs from its neighbor's. Waiting for a flush and waiting for a fence count as different.
 - `intervals` covers just the bytes that were stored to, and gives each the interval that the checks go by. They're in order of address, never overlap, and are split only where the shadow state is.
 
 Where the proofs stop:
 - They don't limit how long a call takes, or rule out running out of memory.
-- They take the machine as it's described above, and a flag's commit to be each byte's first store since it was last durable. A commit that became durable and was overwritten before `check_order` isn't judged, and nor is a store that comes after the check. NOTES.md has these questions.
-- They can't tell whether you told the checker of all that your firmware does.
+- They take the machine as it's described above. For `check_order`, they take a flag's commit to be each byte's first store since it was last durable. It doesn't judge a commit that became durable and was overwritten before the check, nor a store that comes after it.
+- For a guard, they take "may be set" as it's defined above. That no write-back timing leaves a set flag at any other time is only tested.
+- They can't tell whether you told the checker of all that your firmware does, or whether a clear really writes "not committed".
 
-Only tested: all printed text, and what keeps it fast, which is the sizes of its blocks and the summaries that let a check skip them. No test limits the times above, but one requires a repeated check of durable memory to take at most a third as long as the first. Another requires a long journal to take at most five times as long for each entry as a short one.
+Only tested: all printed text, and what keeps it fast, which is the sizes of its blocks, the summaries that let a check skip them, and what it costs to find a store's guards. No test limits the times above, but one requires a repeated check of durable memory to take at most a third as long as the first. Another requires a long journal to take at most five times as long for each entry as a short one. A third requires stores beside 100,000 guards to take at most 20 times as long as beside 100.
 
 The tests also check the proved rules in two independent ways:
-- Random runs are compared with a plain version, which reads the whole history again for each byte. Some have over 500 ranges, which fill several blocks.
-- Every program of up to seven operations on a four-byte machine is compared with all of its write-back timings.
+- Random runs are compared with a plain version, which reads the whole history again for each byte. Some have over 500 ranges, which fill several blocks, and in others guards come and go.
+- Every program of up to seven operations on a four-byte machine is compared with all of its write-back timings, with a guard and without.

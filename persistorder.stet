@@ -1,5 +1,6 @@
 // Watches stores, flushes and fences to simulated persistent memory, and reports data that might
-// not be durable when its commit flag is.
+// not be durable when its commit flag is. Declare a guard on each entry and its flag with
+// `Checker.guard`, and every store is then judged.
 //
 // On this machine, a stored byte may be written back at any moment, alone or with others. It's only
 // certain to have been once its line has been flushed and a fence has followed.
