@@ -29,13 +29,11 @@ There are none.
 - An extra fence is never reported.
 
 ### Guards
-- A guard stands from its declaration until it's dropped, and neither takes a step. Guards may share data or a flag, and one's flag may be another's data. They report in order of declaration.
-- A declaration is refused if a span is outside memory, the two overlap, or the flag is empty. Empty data is accepted, and never reported.
-- Dropping a guard that isn't standing is refused. A guard is known by its spans and its place among the run's declarations, so one from another run is refused unless all of those match.
-- A clear is an ordinary store to every other rule. It clears each guard whose whole flag it covers. Any other store that touches a flag sets it, so two clears that each cover half of a flag both set it.
-- A flag may be set from a set until it has been cleared and all of its bytes are durable at once. Further clears then leave it safely clear, even before they're durable.
-- Each set is judged just after its store, and data that isn't durable is reported as a missing flush or a missing fence.
-- A store or a clear that touches the data while the flag may be set is an overwrite of just the data bytes written, unless it also sets that flag. Its cause goes by the state just before it: the flag is set, its clear needs a flush, or its clear needs a fence.
-- A guard's findings have its flag, and the step and mark of the call. They make the run unsafe, even if the guard is dropped.
-- A declaration says whether the flag is set or, by default, clear, and is believed over any other guard on that flag. A flag that's declared clear but isn't durable has a clear waiting. If the flag may be set, the data is judged at once, as for a commit.
-- A store doesn't visit the guards that it doesn't touch, and a fence takes constant time.
+README.md has the main rules.
+- A guard with empty data is accepted, and never reports.
+- A guard is known by its spans and its place among the run's declarations, so dropping one from another run is refused unless all of those match.
+- Two clears that each cover half of a flag both set it.
+- A commit's data is reported as a missing flush or a missing fence, and never as a late flush.
+- An overwrite names just the data bytes written, and its cause goes by the state just before the store. So a clear of both the data and a set flag is an overwrite while the flag is set.
+- A guard's findings have its flag, and the step and mark of the offending call. They all make the run unsafe.
+- Each guard believes its own declaration of whether its flag is set, even if another guard on that flag disagrees.

@@ -121,4 +121,4 @@ Only tested: all printed text, and what keeps it fast, which is the sizes of its
 
 The tests also check the proved rules in two independent ways:
 - Random runs are compared with a plain version, which reads the whole history again for each byte. Some have over 500 ranges, which fill several blocks, and in others guards come and go.
-- Every program of up to seven operations on a four-byte machine is compared with all of its write-back timings, with a guard and without.
+- Every program of up to seven operations on a four-byte machine is compared with all of its write-back timings. So is each with a guard and clears, up to the guard's first finding.

@@ -1,4 +1,4 @@
-// Guards as NOTES.md describes them, for the laws in proved.stet. This follows one guard through
+// Guards as README.md describes them, for the laws in proved.stet. This follows one guard through
 // every call of a run, and knows nothing of indexes or of flags that are settled late.
 
 import ./finding { Finding, Problem, are_runs, faults_of, has_unsafe, problem_at }
