@@ -1,6 +1,6 @@
 # Notes
 ## Open questions
-There are none.
+**Should a check or a guard stay silent about scratch bytes that it covers?** The ticket for scratch says that no missing flush or fence is reported for them. But an ordering or a guard would then pass a commit that a power cut can tear (rules 3 and 8), and `check_durable` would either call unflushed bytes durable (rule 1) or fail without reporting them (rule 4). The ticket doesn't name those rules, so they stand: checks and guards judge scratch bytes like any others, and only `finish` leaves them out. Silencing them too would need those rules to be reworded.
 
 ## Rules that must always hold
 1. My bytes are called durable only once their line was flushed after I stored them, and a fence followed. From then on they are.
@@ -12,6 +12,7 @@ There are none.
 7. A call that's refused changes nothing.
 8. A guard reports nothing exactly when, all the time it stands, its data is durable whenever its flag may be set.
 9. Guards never change what's durable, the intervals, the range count, or what other checks and flushes report.
+10. Declaring scratch never changes what's reported of any other byte.
 
 ## Other rules
 - A line can tear at any byte, so data needs its flush and fence even if it shares a line with its flag.
@@ -37,3 +38,9 @@ README.md has the main rules.
 - An overwrite names just the data bytes written, and its cause goes by the state just before the store. So a clear of both the data and a set flag is an overwrite while the flag is set.
 - A guard's findings have its flag, and the step and mark of the offending call. They all make the run unsafe.
 - Each guard believes its own declaration of whether its flag is set, even if another guard on that flag disagrees.
+
+### Scratch
+- `finish` reports no missing flush or fence for a scratch byte, and doesn't call the run unsafe for it. That goes by the byte, so a finding is split around scratch.
+- A declaration takes no step, lasts for the rest of the run, and covers earlier stores too. Findings that were already made stay.
+- Scratch spans may touch, overlap or repeat. An empty one does nothing, and one that's outside memory is refused.
+- Scratch may overlap a guard's data or flag, whichever is declared first.
