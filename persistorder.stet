@@ -62,6 +62,8 @@ pub type Checker {
   internal readonly line_size: LineSize,
   shadow: Shadow,
   guards: Guards = Guards(),
+  // Only `finish` reads these, so they're kept as they were declared, and may overlap.
+  scratch: Set<Bounds> = Set(),
   internal readonly now: Epoch = 0,
   step: Size = 0,
   current_mark: Text = "",
@@ -83,6 +85,8 @@ pub type Checker {
   claim every number: Int {
     if @watch(number) is some(watch) { @can_watch(watch) }
   }
+
+  claim every bytes in @scratch { bytes.end <= @size() }
 
   claim every pub method {
     @size() == (old self).size() and @line_size == old @line_size
@@ -106,6 +110,7 @@ pub fn Checker.new(memory_size: Int, line_size: Int = 64) -> Checker fails Misus
       and result.step == 0
       and result.findings.is_empty()
       and result.declared() == 0
+      and result.scratch.is_empty()
       and every address in 0..memory_size { result.window_at(address) == untouched }
   }
 
@@ -281,6 +286,24 @@ pub fn Checker.drop_guard(edit self, guard: Guard) fails Misuse {
   if not @guards.remove(guard) { fail :guard_not_standing(guard) }
 }
 
+// Says that these bytes needn't survive a power cut, so that `finish` doesn't require them to be
+// durable. A check or a guard that covers them still does.
+pub fn Checker.declare_scratch(edit self, bytes: Span) fails Misuse {
+  claim terminates
+  claim never panics
+  claim if is_inside(bytes, @size()) { succeeds } else { fails :outside_memory(bytes) }
+  claim if fails or bytes.size == 0 { identical(self, old self) }
+  claim identical(self, Checker { ..old self, scratch: @scratch })
+  claim if succeeds {
+    every address: Int {
+      @is_scratch(address) == ((old self).is_scratch(address) or bytes.holds(address))
+    }
+  }
+
+  bounds = @bounds(bytes)
+  if bytes.size > 0 { @scratch.add(bounds) }
+}
+
 // Requires the bytes to be durable now. Returns whether they are, and reports those that aren't.
 pub fn Checker.check_durable(edit self, bytes: Span) -> ignorable Bool fails Misuse {
   claim terminates
@@ -328,22 +351,33 @@ pub fn Checker.check_order(edit self, data: Span, flag: Span) -> ignorable Bool 
   @check(data_bounds, deadline, flag)
 }
 
-// Ends the run, and requires all that was stored to be durable.
+// Ends the run, and requires all that was stored to be durable, unless it's scratch.
 pub fn Checker.finish(take self) -> Report {
   claim terminates
   claim never panics
   claim has_unsafe(result.findings)
-    == (has_unsafe(@findings)
-      or any address in 0..@size() { not @window_at(address).is_durable(@now) })
+    == (has_unsafe(@findings) or any address in 0..@size() {
+      not @is_scratch(address) and not @window_at(address).is_durable(@now)
+    })
+
   claim @findings.is_prefix_of(result.findings)
   claim every address: Int {
     problem_at(faults_of(result.findings[@findings.size..]), address)
-      == if 0 <= address < @size() { @window_at(address).problem(@now, @now) } else { none }
+      == if 0 <= address < @size() and not @is_scratch(address) {
+        @window_at(address).problem(@now, @now)
+      } else {
+        none
+      }
   }
 
   claim are_runs(faults_of(result.findings[@findings.size..]), 0, @size())
   claim every found in result.findings[@findings.size..] {
     found.flag is none and found.step == @step and found.mark == "end of run"
+  }
+
+  // Nothing can ask about scratch bytes after this, so their stores can be forgotten.
+  for bytes in @scratch {
+    @shadow.update(bytes.start, bytes.end, _ => untouched, _ => {})
   }
 
   @mark("end of run")
@@ -427,6 +461,10 @@ pub fn Checker.range_count(self) -> Size {
 internal spec fn Checker.size(self) -> Int { @shadow.size }
 
 internal spec fn Checker.window_at(self, address: Int) -> Window { @shadow.window_at(address) }
+
+internal spec fn Checker.is_scratch(self, address: Int) -> Bool {
+  any bytes in @scratch { bytes.start <= address < bytes.end }
+}
 
 // The first epoch in which any of these bytes might have become durable, or `not_yet`.
 internal spec fn Checker.opening(self, start: Int, end: Int) -> Bound {

@@ -102,6 +102,7 @@ test "a span outside memory is refused, and changes nothing" {
   expect checker.store(bytes) fails :outside_memory(bytes)
   expect checker.clear(bytes) fails :outside_memory(bytes)
   expect checker.flush(bytes) fails :outside_memory(bytes)
+  expect checker.declare_scratch(bytes) fails :outside_memory(bytes)
   expect checker.is_durable(bytes) fails :outside_memory(bytes)
   expect checker.intervals(bytes) fails :outside_memory(bytes)
   expect checker.check_durable(bytes) fails :outside_memory(bytes)
