@@ -78,6 +78,31 @@ fn guarded_ring(slots: Int, laps: Int) -> Bool {
   checker.finish().findings.is_empty()
 }
 
+// The first half of each slot is scratch, and they're declared in a shuffled order.
+fn scratch_slots(slots: Int) -> Bool {
+  var checker = Checker(slots * slot_size), rng = random.new(1)
+  var starts = List.filled_by(slots, slot => slot * slot_size)
+  rng.shuffle(edit starts)
+  for at in starts { checker.declare_scratch(Span(at, 32)) }
+  for slot in 0..slots { checker.store(Span(slot * slot_size, 32)) }
+  checker.store(Span(32, 1))
+  report = checker.finish()
+  not report.is_safe()
+    and "{report}" == "step {slots + 1} (end of run): missing flush of 1 byte at 32"
+}
+
+// Each span covers all those before it, and the stores inside them leave many ranges.
+fn nested_scratch(spans: Int) -> Bool {
+  var checker = Checker(spans * slot_size + 1)
+  for n in 0..spans {
+    checker.declare_scratch(Span(0, (n + 1) * slot_size))
+    checker.store(Span(n * slot_size, 32))
+  }
+
+  checker.store(Span(spans * slot_size, 1))
+  checker.finish().findings.map(found => found.bytes) == [Span(spans * slot_size, 1)]
+}
+
 fn persist(edit checker: Checker, bytes: Span) {
   checker.flush(bytes)
   checker.fence()
@@ -189,6 +214,8 @@ fn main() {
   timed("100,000 commits, each checked with all before it", () => counted_journal(100_000))
   timed("1,000,000 scattered stores, each flushed and fenced", () => scattered(1_000_000))
   timed("1,000,000 commits to a ring of 100,000 guarded slots", () => guarded_ring(100_000, 10))
+  timed("200,000 stores to as many scratch spans", () => scratch_slots(200_000))
+  timed("200,000 stores to nested scratch spans", () => nested_scratch(200_000))
   expect_untouched_guards_are_free()
   expect_quick_recheck()
   expect_gentle_growth()

@@ -132,6 +132,7 @@ type Trial {
   // What the checker should have found so far.
   expected: List<Finding> = [],
   standing: List<Declaration> = [],
+  scratch: List<Span> = [],
 }
 
 fn Trial.new(take rng: random.Rng, size: Int, line_size: Int) -> Trial {
@@ -187,6 +188,13 @@ fn Trial.drop_random_guard(edit self) {
   guard = @standing.remove(@rng.below(@standing.size)).guard
   @checker.drop_guard(guard)
   expect @checker.drop_guard(guard) fails :guard_not_standing(_)
+}
+
+fn Trial.declare_scratch(edit self, bytes: Span) {
+  ranges = @checker.range_count()
+  @checker.declare_scratch(bytes)
+  @scratch.push(bytes)
+  expect @checker.range_count() == ranges
 }
 
 fn Trial.flush(edit self, bytes: Span) {
@@ -287,7 +295,10 @@ fn Trial.finish(take self) {
 
 fn Trial.expect_report(take self) {
   @mark = "end of run"
-  @expect_later(runs(Span(0, @history.size), address => @history.lack_now(address)))
+  @expect_later(runs(Span(0, @history.size), address => {
+    if @scratch.any(bytes => holds(bytes, address)) { none } else { @history.lack_now(address) }
+  }))
+
   report = @checker.finish()
   expect report.findings == @expected
   expect report.is_safe() == @expected.all(found => found.problem == :redundant_flush)
@@ -317,6 +328,18 @@ test "they agree as guards come and go, and guards leave the shadow state alone"
   }
 
   expect trial.checker.range_count() == unguarded.range_count()
+  trial.finish()
+}
+
+test "they agree when scratch is declared among guards and checks" (seed: u32) {
+  var rng = random.new(seed)
+  (size, line_size) = (1 + rng.below(48), 1 << rng.below(4))
+  var trial = Trial(rng, size, line_size)
+  for _ in 0..80 {
+    trial.random_guarded_call()
+    if trial.rng.chance(0.05) { trial.declare_scratch(trial.span_near_guards()) }
+  }
+
   trial.finish()
 }
 
