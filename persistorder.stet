@@ -375,11 +375,7 @@ pub fn Checker.finish(take self) -> Report {
     found.flag is none and found.step == @step and found.mark == "end of run"
   }
 
-  // Nothing can ask about scratch bytes after this, so their stores can be forgotten.
-  for bytes in @scratch {
-    @shadow.update(bytes.start, bytes.end, _ => untouched, _ => {})
-  }
-
+  @forget_scratch()
   @mark("end of run")
   _ = @check(Bounds { start: 0, end: @shadow.size }, deadline: @now)
   Report { findings: @findings }
@@ -795,6 +791,26 @@ inline fn Checker.record_store(edit self, bytes: Bounds) {
   @count_step()
   now = @now
   @shadow.update(bytes.start, bytes.end, window => window.after_store(now), _ => {})
+}
+
+// Makes it as if scratch bytes had never been stored to. That would change the answers about them,
+// so it has to wait for the end of the run.
+fn Checker.forget_scratch(edit self) {
+  claim identical(self, Checker { ..old self, shadow: @shadow }) and @size() == (old self).size()
+  claim every address in 0..@size() {
+    @window_at(address)
+      == if @is_scratch(address) { untouched } else { (old self).window_at(address) }
+  }
+
+  for bytes in @scratch {
+    invariant @shadow.is_sound() and @size() == (old self).size()
+    invariant every address in 0..@size() {
+      is_done = any done in @scratch { not _rest.has(done) and done.start <= address < done.end }
+      @window_at(address) == if is_done { untouched } else { (old self).window_at(address) }
+    }
+
+    @shadow.update(bytes.start, bytes.end, _ => untouched, _ => {})
+  }
 }
 
 // Says what a store to the guard's data would be reported as, or returns none if its flag is safely

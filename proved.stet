@@ -47,11 +47,14 @@ pub fn passes_after(machine: Machine, run: [Call], data: Span, flag: Span) -> Bo
 }
 
 // A run is safe exactly when each of its checks held, no guard's flag might ever be set while its
-// data wasn't durable, and every byte is durable at its end.
+// data wasn't durable, and every byte that isn't scratch is durable at its end.
 pub fn is_safe_run(machine: Machine, run: [Call]) -> Bool fails Misuse {
   claim succeeds
     and result
-      == (machine.are_durable(run, run.size, Span(0, machine.size))
+      == ((every address in 0..machine.size {
+        machine.is_scratch(run, run.size, address)
+          or machine.byte(run, run.size, address).is_durable()
+      })
         and not rules.was_ever_exposed(machine, run)
         and every at in 0..run.size { not machine.breaks_requirement(run, at) })
 
@@ -59,6 +62,22 @@ pub fn is_safe_run(machine: Machine, run: [Call]) -> Bool fails Misuse {
   proof windows_say_what_bytes_lack(checker, machine, run, run.size)
   proof rules.some_guard_objects_if_exposed(machine, run)
   checker.finish().is_safe()
+}
+
+// The end of a run reports each byte that's neither durable nor scratch, with what it lacks, and no
+// other.
+pub fn found_by_finish(machine: Machine, run: [Call]) -> List<Finding> fails Misuse {
+  claim succeeds and every address: Int {
+    is_required = 0 <= address < machine.size and not machine.is_scratch(run, run.size, address)
+    problem_at(faults_of(result), address)
+      == if is_required { machine.byte(run, run.size, address).lack() } else { none }
+  }
+
+  checker = replay(machine, run, run.size)
+  proof windows_say_what_bytes_lack(checker, machine, run, run.size)
+  earlier = checker.findings.size
+  report = checker.finish()
+  copy report.findings[earlier..]
 }
 
 // A check reports each of its bytes that isn't durable, with what it lacks, and no other.
@@ -146,6 +165,7 @@ pub fn found_by_guards(machine: Machine, run: [Call], at: Size) -> List<Finding>
 fn replay(machine: Machine, run: [Call], calls: Size) -> Checker fails Misuse {
   proved require calls <= run.size
   claim succeeds and has_followed_guards(result, machine, run, calls)
+  claim succeeds and has_followed_scratch(result, machine, run, calls)
   claim succeeds
     and has_unsafe(result.findings) == any at in 0..calls { is_faulted(machine, run, at) }
 
@@ -153,6 +173,7 @@ fn replay(machine: Machine, run: [Call], calls: Size) -> Checker fails Misuse {
   for at in 0..calls {
     // The checker keeps up with the machine.
     invariant has_followed_guards(checker, machine, run, at)
+    invariant has_followed_scratch(checker, machine, run, at)
 
     // It has an unsafe finding just if a check has failed or a guard has objected.
     invariant has_unsafe(checker.findings) == any i in 0..at { is_faulted(machine, run, i) }
@@ -172,7 +193,9 @@ spec fn is_faulted(machine: Machine, run: [Call], at: Int) -> Bool {
 // Makes one call, and carries on if it's refused.
 fn make_call(edit checker: Checker, _machine: Machine, run: [Call], at: Size) {
   proved require at < run.size and has_followed_guards(checker, _machine, run, at)
+  proved require has_followed_scratch(checker, _machine, run, at)
   claim has_followed_guards(checker, _machine, run, at + 1)
+  claim has_followed_scratch(checker, _machine, run, at + 1)
   claim has_unsafe(checker.findings)
     == (has_unsafe(old checker.findings) or is_faulted(_machine, run, at))
   claim if run[at] is :store(_) | :clear(_) | :guard(_, _, _) {
@@ -196,6 +219,7 @@ fn make_call(edit checker: Checker, _machine: Machine, run: [Call], at: Size) {
       :check_order(data, flag) => checker.check_order(data, flag)
       :guard(data, flag, is_set) => checker.guard(data, flag, is_set)
       :drop_guard(guard) => checker.drop_guard(guard)
+      :declare_scratch(bytes) => checker.declare_scratch(bytes)
       :mark(text) => checker.mark(text)
     }
   } catch _ {}

@@ -17,6 +17,7 @@ pub type Call =
   | check_order(Span, Span)
   | guard(Span, Span, Bool)
   | drop_guard(Guard)
+  | declare_scratch(Span)
   | mark(Text)
 
 // A store is known by its place in the run, counting from 1. The first contents are 0.
@@ -116,6 +117,15 @@ pub spec fn Machine.are_durable(self, run: [Call], calls: Int, bytes: Span) -> B
   require 0 <= calls <= run.size
 
   every address in bytes.at..bytes.end() { @byte(run, calls, address).is_durable() }
+}
+
+// Whether any of the first `calls` calls declared this byte as scratch.
+pub spec fn Machine.is_scratch(self, run: [Call], calls: Int, address: Int) -> Bool {
+  require 0 <= calls <= run.size
+
+  any at in 0..calls {
+    run[at] is :declare_scratch(bytes) and @has(bytes) and bytes.holds(address)
+  }
 }
 
 // Whether every byte in this address's line has been flushed since its last store.

@@ -39,6 +39,12 @@ spec fn has_followed(checker: Checker, machine: Machine, run: [Call], calls: Int
     }
 }
 
+spec fn has_followed_scratch(checker: Checker, machine: Machine, run: [Call], calls: Int) -> Bool {
+  0 <= calls <= run.size and every address: Int {
+    checker.is_scratch(address) == machine.is_scratch(run, calls, address)
+  }
+}
+
 proof fn window_closes_when_saved(machine: Machine, run: [Call], calls: Int, address: Int) {
   require 0 <= calls <= run.size <= 1 << 56
 
