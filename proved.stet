@@ -7,6 +7,7 @@ import ./core/finding { Problem, faults_of, has_unsafe, problem_at }
 import ./core/guard_rules as rules
 import ./core/guards { Guard, Watch }
 import ./core/machine as model { Call, Machine }
+import ./core/scratch_laws
 import ./core/span { Bounds }
 import ./core/timing
 import ./core/window { Window, not_yet, untouched }
@@ -65,7 +66,7 @@ pub fn is_safe_run(machine: Machine, run: [Call]) -> Bool fails Misuse {
 }
 
 // The end of a run reports each byte that's neither durable nor scratch, with what it lacks, and no
-// other.
+// other. core/scratch_laws.stet shows that declaring scratch changes no other report.
 pub fn found_by_finish(machine: Machine, run: [Call]) -> List<Finding> fails Misuse {
   claim succeeds and every address: Int {
     is_required = 0 <= address < machine.size and not machine.is_scratch(run, run.size, address)
