@@ -202,6 +202,7 @@ pub fn Checker.flush(edit self, bytes: Span) fails Misuse {
         prove are_runs(gaps, 0, gap_start)
         prove was.has_gaps(gaps, lines, gap_start, piece.end)
       } else {
+        // A piece that needs no flush leaves the gaps as they are.
         prove was.has_gaps(gaps, lines, gap_start, piece.end)
       }
 
@@ -803,7 +804,6 @@ fn Checker.forget_scratch(edit self) {
   }
 
   for bytes in @scratch {
-    invariant @shadow.is_sound() and @size() == (old self).size()
     invariant every address in 0..@size() {
       is_done = any done in @scratch { not _rest.has(done) and done.start <= address < done.end }
       @window_at(address) == if is_done { untouched } else { (old self).window_at(address) }

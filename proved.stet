@@ -174,6 +174,8 @@ fn replay(machine: Machine, run: [Call], calls: Size) -> Checker fails Misuse {
   for at in 0..calls {
     // The checker keeps up with the machine.
     invariant has_followed_guards(checker, machine, run, at)
+
+    // It knows just the scratch that has been declared so far.
     invariant has_followed_scratch(checker, machine, run, at)
 
     // It has an unsafe finding just if a check has failed or a guard has objected.

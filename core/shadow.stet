@@ -214,7 +214,6 @@ pub inline fn Shadow.update(
 
   var at = start
   while at < end {
-    invariant @is_sound() and @size == old @size
     invariant every address in 0..@size {
       @window_at(address)
         == if start <= address < at {
@@ -229,14 +228,8 @@ pub inline fn Shadow.update(
     piece = @piece_at(position, at, end)
     visit(piece)
     window = change(piece.window)
-    prove every address in at..piece.end { (old self).window_at(address) == piece.window }
-    prove every address in at..piece.end { change((old self).window_at(address)) == window }
-    spec before = self
     @set_piece(position, Piece { ..piece, window })
     prove start <= at < piece.end <= end
-    prove every address in at..piece.end { @window_at(address) == window }
-    prove every address in 0..at { @window_at(address) == before.window_at(address) }
-    prove every address in piece.end..@size { @window_at(address) == (old self).window_at(address) }
     at = piece.end
   }
 }
