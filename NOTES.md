@@ -40,7 +40,6 @@ README.md has the main rules.
 - Each guard believes its own declaration of whether its flag is set, even if another guard on that flag disagrees.
 
 ### Scratch
-- `finish` reports no missing flush or fence for a scratch byte, and doesn't call the run unsafe for it. That goes by the byte, so a finding is split around scratch.
-- A declaration takes no step, lasts for the rest of the run, and covers earlier stores too. Findings that were already made stay.
-- Scratch spans may touch, overlap or repeat. An empty one does nothing, and one that's outside memory is refused.
+README.md has the main rules.
+- An empty scratch span does nothing.
 - Scratch may overlap a guard's data or flag, whichever is declared first.

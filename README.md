@@ -48,6 +48,13 @@ A guard requires its data to be durable whenever its flag *may be set*. That's f
 
 Guards may share data or a flag, and one's flag may be another's data. Each reports for itself, in order of declaration.
 
+## Scratch
+If your firmware rebuilds a buffer at power-up and never flushes it, call `memory.declare_scratch(buffer)`. `finish` then reports no missing flush or fence for those bytes, and they don't make the run unsafe.
+- It lasts for the rest of the run, and covers earlier stores too. Findings that were already made stay.
+- It goes by the byte, so a finding is split around scratch. Spans may touch, overlap or repeat.
+- **A check or a guard that covers scratch bytes still requires them to be durable,** and reports them. Otherwise it could pass a commit that a power cut tears. So leave scratch out of the spans that you check or guard.
+- Flushes, `is_durable`, `intervals` and `range_count` treat scratch like any other bytes.
+
 ## The machine
 A stored byte may be written back at any moment, with or without the rest of its line. It's durable once its line has been flushed and a fence has followed, and until it's written again. Memory starts out durable. The checker follows addresses, and doesn't keep the values that you store.
 
@@ -58,8 +65,9 @@ A stored byte may be written back at any moment, with or without the rest of its
 | `store(span)`, `clear(span)`, `flush(span)`, `fence()` | Record an operation. Except to a guard, a clear is an ordinary store. A flush covers every line that the span touches. |
 | `check_order(data, flag)` | Requires the data's latest contents to have been durable before any byte of the flag could be. **Call it after each commit,** once all of its stores are made, and before the data or the flag is written again. |
 | `check_durable(span)` | Requires the bytes to be durable now. |
+| `declare_scratch(span)` | Says that the bytes needn't survive a power cut. |
 | `mark(text)` | Labels the findings from here on. Each also has its step: the number of operations so far. |
-| `finish()` | Requires all that was stored to be durable, and returns the report. `findings` has those so far. |
+| `finish()` | Requires all that was stored to be durable, unless it's scratch, and returns the report. `findings` has those so far. |
 | `is_durable(span)`, `intervals(span)` | Say whether bytes are durable, and between which fences they might become so. They report nothing. |
 | `range_count()` | Returns the size of the shadow state. |
 
@@ -78,13 +86,14 @@ Both checks also return whether they passed. A call fails with a `Misuse` if a s
 | `overwrite_before_fence` | It had been cleared and flushed, but no fence had followed. |
 
 ## Speed
-Neighboring bytes with the same interval share one range of about 35 bytes, so a store's cost depends on how many ranges it meets and not on its size. A fence takes constant time. A store finds the guards that it touches without visiting any others, by one lookup for each power of two among the sizes of their spans. test/large.stet gave these times on one core, where a commit is seven operations and a check, or with guards, nine operations:
+Neighboring bytes with the same interval share one range of about 35 bytes, so a store's cost depends on how many ranges it meets and not on its size. A fence takes constant time. A store finds the guards that it touches without visiting any others, by one lookup for each power of two among the sizes of their spans. Scratch adds nothing to a store's cost: each different span is kept until `finish`, where it costs about as much as one store. test/large.stet gave these times on one core, where a commit is seven operations and a check, or with guards, nine operations:
 
 | Workload | Ranges | Time |
 |-|-:|-:|
 | 5,000,000 commits to a ring of 1,024 slots | 2,048 | 0.7 s |
 | 5,000,000 commits to a growing journal | 10,000,000 | 0.8 s |
 | 1,000,000 commits to a ring of 100,000 guarded slots | 400,000 | 0.9 s |
+| 200,000 stores to as many scratch spans | 400,000 | 0.1 s |
 | 100,000 commits, each checked with all before it | 100,000 | 0.2 s |
 | 1,000,000 scattered stores, each flushed and fenced | 2,000,000 | 0.9 s |
 
@@ -100,12 +109,15 @@ These are proved of a real `Checker`, for any size of memory and line, after any
 - If an ordering passes, no write-back timing puts a byte of the flag's commit in memory before the data's last store. If it fails, some timing does (core/timing.stet).
 - A check reports every byte that fails it, with the right cause, and no other byte.
 - A flush is called redundant for exactly those of its lines that had no store waiting. Without it, their bytes would be just as durable at every later moment.
-- `finish().is_safe()` is true exactly when every check passed, no guard reported anything, and all of memory is durable at the end.
+- `finish().is_safe()` is true exactly when every check passed, no guard reported anything, and every byte that isn't scratch is durable at the end.
+- `finish` reports every byte that's neither durable nor scratch, with the right cause, and no other byte.
+- Declaring scratch changes nothing that's reported of any other byte, and nothing that a check, a flush or a guard reports (core/scratch_laws.stet).
 
 These are proved of each call to a `Checker`:
 - It never loops forever. It never panics either, except in counting the steps or the guards, whose limit is 2^56, or the entries in the guards' index, whose limit is 2^48.
 - It's refused exactly when a size or a span is bad, a flag overlaps its data, a guard's flag is empty, an ordering's has never been stored to, or a dropped guard isn't standing. Its `Misuse` names the right cause, and a refusal changes nothing.
 - Each store, clear, flush and fence counts as one step, even if its span is empty. Declaring or dropping a guard doesn't.
+- Declaring scratch makes just those bytes scratch, and changes nothing else: not the step, the findings, the intervals or the range count.
 - Guards change no byte's interval. So they don't change what's durable, the range count, or what checks and flushes report.
 - Earlier findings are kept. Those that a check, a flush, one guard or `finish` adds are in order of address, are merged with neighbors that have the same problem, and have the call's step, mark and flag.
 - The shadow state has one range, and one more for each byte whose interval differs from its neighbor's. Waiting for a flush and waiting for a fence count as different.
@@ -115,10 +127,10 @@ Where the proofs stop:
 - They don't limit how long a call takes, or rule out running out of memory.
 - They take the machine as it's described above. For `check_order`, they take a flag's commit to be each byte's first store since it was last durable. It doesn't judge a commit that became durable and was overwritten before the check, nor a store that comes after it.
 - For a guard, they take "may be set" as it's defined above. That no write-back timing leaves a set flag at any other time is only tested.
-- They can't tell whether you told the checker of all that your firmware does, or whether a clear really writes "not committed".
+- They can't tell whether you told the checker of all that your firmware does, whether a clear really writes "not committed", or whether scratch is really rebuilt at power-up.
 
 Only tested: all printed text, and what keeps it fast, which is the sizes of its blocks, the summaries that let a check skip them, and what it costs to find a store's guards. No test limits the times above, but one requires a repeated check of durable memory to take at most a third as long as the first. Another requires a long journal to take at most five times as long for each entry as a short one. A third requires stores beside 100,000 guards to take at most 20 times as long as beside 100.
 
 The tests also check the proved rules in two independent ways:
-- Random runs are compared with a plain version, which reads the whole history again for each byte. Some have over 500 ranges, which fill several blocks, and in others guards come and go.
+- Random runs are compared with a plain version, which reads the whole history again for each byte. Some have over 500 ranges, which fill several blocks, and in others guards come and go, or scratch is declared.
 - Every program of up to seven operations on a four-byte machine is compared with all of its write-back timings. So is each with a guard and clears, up to the guard's first finding.
