@@ -104,33 +104,34 @@ Only the checks and a guard's commits skip data that's durable. `is_durable`, `i
 ## What's proved, and what's tested
 These are proved of a real `Checker`, for any size of memory and line, after any list of calls, including refused ones. proved.stet states them against core/machine.stet, which describes the machine one byte at a time, and core/guard_rules.stet, which follows one guard at a time.
 - A guard reports nothing exactly when, all the time it stands, its data is durable whenever its flag may be set.
-- A store, a clear or a declaration adds each guard's findings in order of declaration, and nothing else. They name just the bytes at fault, with the right cause and the guard's flag.
+- `store`, `clear` and `guard` report only what the guards find, in the order that the guards were declared. The findings name just the bytes at fault, with the right cause and the guard's flag.
 - Bytes are called durable exactly when each one's last store was followed by a flush of its line and then a fence.
-- If an ordering passes, no write-back timing puts a byte of the flag's commit in memory before the data's last store. If it fails, some timing does (core/timing.stet).
+- If `check_order` passes, no write-back timing puts a byte of the flag's commit in memory before the data's last store. If it fails, some timing does (core/timing.stet). Here the *commit* is each flag byte's first store since it was last durable, even if that was a clear.
 - A check reports every byte that fails it, with the right cause, and no other byte.
-- A flush is called redundant for exactly those of its lines that had no store waiting. Without it, their bytes would be just as durable at every later moment.
-- `finish().is_safe()` is true exactly when every check passed, no guard reported anything, and every byte that isn't scratch is durable at the end.
+- A flush is called redundant for exactly those of its lines that had no store waiting. If those lines were left out of it, their bytes would be just as durable at every later moment.
+- `finish().is_safe()` is true exactly when no check or guard reported anything, and every byte that isn't scratch is durable at the end. **A check or a guard that was refused judges nothing,** so the run can still be called safe.
 - `finish` reports every byte that's neither durable nor scratch, with the right cause, and no other byte.
 - Declaring scratch changes nothing that's reported of any other byte, and nothing that a check, a flush or a guard reports (core/scratch_laws.stet).
 
 These are proved of each call to a `Checker`:
 - It never loops forever. It never panics either, except in counting the steps or the guards, whose limit is 2^56, or the entries in the guards' index, whose limit is 2^48.
-- It's refused exactly when a size or a span is bad, a flag overlaps its data, a guard's flag is empty, an ordering's has never been stored to, or a dropped guard isn't standing. Its `Misuse` names the right cause, and a refusal changes nothing.
+- It's refused exactly when a size or a span is bad, a flag overlaps its data, a guard's flag is empty, `check_order`'s flag has never been stored to, or a dropped guard isn't standing. Its `Misuse` names the right cause, and a refusal changes nothing.
 - Each store, clear, flush and fence counts as one step, even if its span is empty. Declaring or dropping a guard doesn't.
 - Declaring scratch makes just those bytes scratch, and changes nothing else: not the step, the findings, the intervals or the range count.
 - Guards change no byte's interval. So they don't change what's durable, the range count, or what checks and flushes report.
-- Earlier findings are kept. Those that a check, a flush, one guard or `finish` adds are in order of address, are merged with neighbors that have the same problem, and have the call's step, mark and flag.
-- The shadow state has one range, and one more for each byte whose interval differs from its neighbor's. Waiting for a flush and waiting for a fence count as different.
-- `intervals` covers just the bytes that were stored to, and gives each the interval that the checks go by. They're in order of address, never overlap, and are split only where the shadow state is.
+- Earlier findings are kept. Those that a check, a flush, one guard or `finish` adds are in order of address, and neighbors among them with the same problem are merged. Each has its call's step, the current mark ("end of run" for `finish`) and the flag that it was judged by, if any.
+- Neighboring bytes with the same interval always share one range, and `range_count` counts those ranges. Bytes that wait for a flush don't share one with bytes that wait for a fence.
+- `intervals` lists just those bytes of its span that were stored to, each with the interval that the checks go by. The list is in order of address, with one item for each range.
 
 Where the proofs stop:
 - They don't limit how long a call takes, or rule out running out of memory.
-- They take the machine as it's described above. For `check_order`, they take a flag's commit to be each byte's first store since it was last durable. It doesn't judge a commit that became durable and was overwritten before the check, nor a store that comes after it.
-- For a guard, they take "may be set" as it's defined above. That no write-back timing leaves a set flag at any other time is only tested.
-- They can't tell whether you told the checker of all that your firmware does, whether a clear really writes "not committed", or whether scratch is really rebuilt at power-up.
+- They take the machine as it's described above.
+- For `check_order`, they cover one commit. They say nothing of an earlier one that became durable and was overwritten, nor of a store that comes after the check.
+- For a guard, they take "may be set" as it's defined above. That a power cut can't leave a set flag over torn data while the guard is silent is only tested, and only for a flag of one byte.
+- They can't tell whether you told the checker of all that your firmware does, whether a flag really starts out as its guard declares, whether a clear really writes "not committed", or whether scratch is really rebuilt at power-up.
 
-Only tested: all printed text, and what keeps it fast, which is the sizes of its blocks, the summaries that let a check skip them, and what it costs to find a store's guards. No test limits the times above, but one requires a repeated check of durable memory to take at most a third as long as the first. Another requires a long journal to take at most five times as long for each entry as a short one. A third requires stores beside 100,000 guards to take at most 20 times as long as beside 100.
+Printed text and speed are only tested. No test limits the times above, but one requires a repeated check of durable memory to take at most a third as long as the first. Another requires a long journal to take at most five times as long for each entry as a short one. A third requires stores beside 100,000 guards to take at most 20 times as long as beside 100.
 
 The tests also check the proved rules in two independent ways:
-- Random runs are compared with a plain version, which reads the whole history again for each byte. Some have over 500 ranges, which fill several blocks, and in others guards come and go, or scratch is declared.
-- Every program of up to seven operations on a four-byte machine is compared with all of its write-back timings. So is each with a guard and clears, up to the guard's first finding.
+- Random runs are compared with a plain version, which reads the whole history again for each byte. Some have over 500 ranges, and in others guards come and go, or scratch is declared.
+- On a four-byte machine with two bytes of data and a one-byte flag, every program of up to seven one-byte stores, one-line flushes and fences is compared with all of its write-back timings. That's repeated with a guard and clears, up to the guard's first finding.
