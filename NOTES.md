@@ -1,6 +1,6 @@
 # Notes
 ## Open questions
-**Should a check or a guard stay silent about scratch bytes that it covers?** The ticket for scratch says that no missing flush or fence is reported for them. But an ordering or a guard would then pass a commit that a power cut can tear (rules 3 and 8), and `check_durable` would either call unflushed bytes durable (rule 1) or fail without reporting them (rule 4). The ticket doesn't name those rules, so they stand: checks and guards judge scratch bytes like any others, and only `finish` leaves them out. Silencing them too would need those rules to be reworded.
+None.
 
 ## Rules that must always hold
 1. My bytes are called durable only once their line was flushed after I stored them, and a fence followed. From then on they are.
@@ -13,6 +13,7 @@
 8. A guard reports nothing exactly when, all the time it stands, its data is durable whenever its flag may be set.
 9. Guards never change what's durable, the intervals, the range count, or what other checks and flushes report.
 10. Declaring scratch never changes what's reported of any other byte.
+11. Checks and guards judge scratch bytes like any others. Only the end of the run leaves them out.
 
 ## Other rules
 - A line can tear at any byte, so data needs its flush and fence even if it shares a line with its flag.
