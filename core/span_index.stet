@@ -36,7 +36,7 @@ pub spec fn SpanIndex.is_touched(self, owner: Int, bytes: Bounds) -> Bool {
 }
 
 // A span touches some bytes just if one of its tiles does.
-pub proof fn tiles_cover(span: Bounds, owner: Int, bytes: Bounds) {
+pub proof fn tiles_cover(span: Bounds, owner: Size, bytes: Bounds) {
   claim span.overlaps(bytes) == any tile: Tile {
     tile.owner == owner and tile.is_of(span) and tile.touches(bytes)
   }
