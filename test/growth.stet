@@ -1,0 +1,75 @@
+// Tries whole families of firmware, right and wrong, whose commits each change and report little.
+// A commit should then cost about as much in a long run as in a short one.
+
+import persistorder { Checker, Misuse, Span }
+
+const counter = Span(0, 8)
+
+// What the firmware does after a store.
+type Habit = persists | forgets_flush | forgets_fence | flushes_late
+
+fn Habit.follow(self, edit checker: Checker, bytes: Span) {
+  if self == :flushes_late { checker.fence() }
+  if self != :forgets_flush { checker.flush(bytes) }
+  if self is :persists | :forgets_flush { checker.fence() }
+}
+
+fn Habit.write(self, edit checker: Checker, bytes: Span) {
+  checker.store(bytes)
+  @follow(edit checker, bytes)
+}
+
+type Judge = order_check | durability_check | wide_guard
+
+// Each commit is judged with all the entries before it. The middle one is always persisted.
+fn judged_journal(commits: Int, entries: Habit, counting: Habit, judge: Judge, grows_down: Bool) {
+  var checker = Checker(1 << 56)
+  if judge == :wide_guard { checker.guard(Span(64, 64 * commits), counter) }
+  for count in 1..=commits {
+    entry = Span(64 * if grows_down { commits + 1 - count } else { count }, 64)
+    habit = if count == commits / 2 { Habit.persists } else { entries }
+    habit.write(edit checker, entry)
+    counting.write(edit checker, counter)
+    so_far = Span(if grows_down { entry.at } else { 64 }, 64 * count)
+    match judge {
+      :order_check => checker.check_order(so_far, counter)
+      :durability_check => checker.check_durable(so_far)
+      :wide_guard => {}
+    }
+  }
+}
+
+data SlowGrowth { firmware: Text, times_as_slow: Int }
+
+// If the time grew with the square of a run's length, one long run would take up to 16 times as
+// long as the short ones together. It has five tries, so that a busy machine doesn't fail it.
+fn expect_steady(firmware: Str, run: fn(Int) fails Misuse) {
+  for tries in 1..=5 {
+    start = Clock.monotonic()
+    for _ in 0..16 { run(2000) }
+    middle = Clock.monotonic()
+    run(16 * 2000)
+    (short, long) = (middle - start, Clock.monotonic() - middle)
+    if long <= short * 5 { return }
+    if tries == 5 {
+      fail SlowGrowth { firmware, times_as_slow: long.micros() / short.micros() }
+    }
+  }
+}
+
+fn expect_steady_checks(entries: Habit, counting: Habit) {
+  for judge in Judge.all {
+    for grows_down in [false, true] {
+      expect_steady(
+        "entries: {entries}, counter: {counting}, {judge}, grows down: {grows_down}",
+        commits => judged_journal(commits, entries, counting, judge, grows_down),
+      )
+    }
+  }
+}
+
+fn main() {
+  for entries in Habit.all {
+    for counting in Habit.all { expect_steady_checks(entries, counting) }
+  }
+}
