@@ -97,18 +97,6 @@ pub proof fn one_range_for_each_change(ranges: [Range], size: Int, index: Int) {
   if index > 0 { one_range_for_each_change(ranges, size, index - 1) }
 }
 
-// A bound on some ranges in a row is one on all of their addresses.
-pub proof fn ranges_close_by(ranges: [Range], size: Int, first: Int, last: Int, bound: Int) {
-  require are_merged(ranges, size), 0 <= first <= last < ranges.size
-  require every i in first..last + 1 { ranges[i].window.closes <= bound }
-  claim every address in ranges[first].start..end_in(ranges, size, last) {
-    window_in(ranges, address).closes <= bound
-  }
-
-  range_has_its_window(ranges, size, last)
-  if first < last { ranges_close_by(ranges, size, first, last - 1, bound) }
-}
-
 pub proof fn overwriting_keeps_them_merged(ranges: [Range], size: Int, index: Int, piece: Piece) {
   require are_merged(ranges, size), is_part_of(piece, ranges, size, index)
   require piece.window != ranges[index].window

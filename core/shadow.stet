@@ -2,19 +2,22 @@
 //
 // The ranges cover all of memory, so each needs only its start. They're kept in order in short
 // blocks, so that adding or removing one moves few others.
+//
+// Ranges that differ are often all alike to a call, such as the entries of a journal that were
+// never flushed. So a block is summed up by a band of windows, which lets a search pass it unread.
 
 part shadow_proofs
 
 import ./finding { Fault, add_fault, are_runs, problem_at }
 import ./ranges as flat { Piece, Range, are_merged, end_in, is_part_of, overwritten, window_in }
-import ./window { Bound, Epoch, Window, untouched }
+import ./window { Band, Epoch, Window, any_window, no_window, untouched }
 
 // A block is never empty. `start` repeats its first range's, so a search needn't look inside.
 data Block {
   start: Size,
   ranges: List<Range>,
-  // No window here closes after this. It's worked out when needed, and forgotten after a change.
-  closed_by: Bound? = none,
+  // This holds every window here. A change resets it, and it's narrowed again when that's needed.
+  band: Band = any_window,
 }
 
 data Position { block: Size, index: Size }
@@ -54,11 +57,7 @@ spec fn Block.is_sound(self) -> Bool {
 }
 
 spec fn Block.is_summed_up(self) -> Bool {
-  if @closed_by is some(bound) {
-    every range in @ranges { range.window.closes <= bound }
-  } else {
-    true
-  }
+  every range in @ranges { @band.holds(range.window) }
 }
 
 pub fn Shadow.new(size: Size, block_limit: BlockLimit = 126) -> Shadow {
@@ -113,8 +112,8 @@ pub spec fn Shadow.has_faults(
   }
 }
 
-// Lists what wasn't durable when epoch `deadline` began. It skips whole blocks that have no such
-// range, so checking a long journal again after each commit doesn't read all of its ranges.
+// Lists what wasn't durable when epoch `deadline` began. It takes one search for each fault or gap
+// between faults, however many ranges that has.
 pub fn Shadow.faults(
   edit self,
   start: Size,
@@ -127,68 +126,62 @@ pub fn Shadow.faults(
   claim @is_sound() and @size == old @size and @ranges() == (old self).ranges()
   claim (old self).has_faults(result, start, end, deadline, now)
 
-  var faults = List<Fault>(), block = @find_block(start), at = start
-  while at < end {
-    invariant @is_sound() and @size == old @size and @ranges() == (old self).ranges()
-    invariant at == end
-      or (block < @blocks.size and @blocks[block].start <= at < block_end(@blocks, @size, block))
-    invariant start <= at <= end and (old self).has_faults(faults, start, at, deadline, now)
+  var faults = List<Fault>(), at = start
+  if start == end { return faults }
+  var position = @find(start)
+  @sum_up(position.block + 1, end)
+  loop {
+    invariant @holds(position, at) and start <= at < end
+    invariant @has_faults(faults, start, at, deadline, now)
 
-    next_start = @blocks.get(block + 1)?.start else @size
-    is_whole = at == @blocks[block].start and next_start <= end
-    until = min(next_start, end)
-    if not is_whole or not @is_closed_by(block, deadline) {
-      prove every address: Int { @window_at(address) == (old self).window_at(address) }
-      spec var done = at
-      @each(at, until, piece => {
-        invariant start <= done and (old self).has_faults(faults, start, done, deadline, now)
-
-        prove done == piece.start and (old self).has_piece(piece)
-        if piece.window.problem(deadline, now) is some(problem) {
-          add_fault(edit faults, problem, piece.start, piece.end)
-        }
-
-        spec done = piece.end
-      })
-    }
-
-    proof block_bounds(self, block)
-    block += 1
+    window = @piece_at(position, at, end).window
+    next = @next_outside(window.alike(deadline, now), position, end)
+    until = if next is some(found) { @range(found).start } else { end }
+    if window.problem(deadline, now) is some(problem) { add_fault(edit faults, problem, at, until) }
+    position = next else return faults
     at = until
   }
-
-  faults
 }
 
-// Says whether a block's summary shows that all of its windows had closed by the deadline.
-fn Shadow.is_closed_by(edit self, index: Size, deadline: Epoch) -> Bool {
-  proved require @is_sound() and index < @blocks.size
-  claim @is_sound() and @ranges() == (old self).ranges() and @size == old @size
-  claim @blocks.size == old @blocks.size
-  claim every i in 0..@blocks.size { @blocks[i].start == (old @blocks)[i].start }
-  claim if result {
-    every address in @blocks[index].start..block_end(@blocks, @size, index) {
-      (old self).window_at(address).is_durable(deadline)
+// Returns the first range after `from` whose window isn't in the band, if it starts before `end`.
+fn Shadow.next_outside(self, band: Band, from: Position, end: Size) -> Position? {
+  var block = from.block, first = from.index + 1
+  while block < @blocks.size and @blocks[block].start < end {
+    if not band.covers(@blocks[block].band) {
+      ranges = @blocks[block].ranges
+      for index in first..ranges.size {
+        if ranges[index].start >= end { return none }
+        if not band.holds(ranges[index].window) { return Position { block, index } }
+      }
     }
+
+    block += 1
+    first = 0
   }
 
-  spec before = self
-  latest = @blocks[index].latest_close()
-  proof block_closes_by(before, index, latest)
-  latest <= deadline
+  none
 }
 
-fn Block.latest_close(edit self) -> Bound {
+// Narrows the bands of the blocks from `first` on that lie wholly below address `end`.
+fn Shadow.sum_up(edit self, first: Size, end: Size) {
+  var block = first
+  while block + 1 < @blocks.size and @blocks[block + 1].start <= end {
+    @blocks[block].sum_up()
+    block += 1
+  }
+}
+
+fn Block.sum_up(edit self) {
   proved require @is_sound()
   claim @is_sound() and @ranges == old @ranges and @start == old @start
-  claim every range in @ranges { range.window.closes <= result }
 
-  if @closed_by is some(known) { return known }
-  var latest: Bound = 0
-  for range in @ranges { latest = max(latest, range.window.closes) }
+  if @band != any_window { return }
+  var band = no_window
+  for range in @ranges {
+    band = band.joined(Band { earliest: range.window.closes, latest: range.window.closes })
+  }
 
-  @closed_by = latest
-  latest
+  @band = band
 }
 
 // Gives each address from `start` up to `end` the window that `change` returns for its old one.
@@ -345,7 +338,7 @@ fn Shadow.overwrite(edit self, position: Position, piece: Piece) {
   spec before = @blocks
   spec was = @ranges()
   proof neighbors(@blocks, position)
-  @blocks[position.block].closed_by = none
+  @blocks[position.block].band = any_window
   proof one_block_changed(before, @blocks, position.block)
   prove @ranges() == was and index_of(@blocks, position) == index
   proof neighbors(@blocks, position)
@@ -373,7 +366,7 @@ fn Shadow.overwrite(edit self, position: Position, piece: Piece) {
   }
 
   prove index_of(@blocks, position) == index and has(@blocks, position) and are_sound(@blocks)
-  prove @blocks[position.block].closed_by is none
+  prove @blocks[position.block].band == any_window
   prove @ranges() == was[..index + 1] + flat.ranges_above(was, @size, index, piece)
   spec halfway = @blocks
   if has_head {
@@ -410,6 +403,7 @@ fn Shadow.remove(edit self, position: Position) {
   spec before = @blocks
   edit block = @blocks[position.block]
   block.ranges.remove(position.index)
+  block.band = any_window
   if block.ranges.first() is some(first) { block.start = first.start }
   proof one_block_changed(before, @blocks, position.block)
 }
@@ -436,7 +430,7 @@ fn Shadow.rebalance(edit self, block: Size) {
       edit joined = @blocks[block]
       joined.ranges.append(next.ranges)
       joined.start = joined.ranges[0].start
-      joined.closed_by = none
+      joined.band = any_window
       proof joining_keeps_the_ranges(given, @blocks, block)
     } else if @blocks[block].ranges.is_empty() {
       @blocks.remove(block)

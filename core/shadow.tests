@@ -29,6 +29,11 @@ fn expect_sound_blocks(shadow: Shadow) {
   for i, block in shadow.blocks {
     expect block.start == block.ranges[0].start and block.ranges.size <= shadow.block_limit
     expect i == shadow.blocks.size - 1 or block.ranges.size >= shadow.block_limit / 4
+
+    // A loose band would give right answers, but its block might be read by every search.
+    closes = block.ranges.map(range => range.window.closes)
+    expect block.band == any_window
+      or (closes.min() == block.band.earliest and closes.max() == block.band.latest)
   }
 }
 
@@ -57,16 +62,18 @@ test "thousands of ranges collapse into one block when they're overwritten" {
 
 // The proofs would allow a check to read every block, which makes a long journal's checks
 // quadratic.
-test "a wide check sums up each block, and a later one goes by that summary" {
+test "a wide check sums up the blocks inside it, and a later one goes by their bands" {
   var shadow = Shadow.new(1000)
   for at in 0..1000 by 2 { shadow.set(at, at + 1, window(1)) }
   expect shadow.faults(0, 1000, deadline: 2, now: 2).is_empty()
-  expect shadow.blocks.size > 1 and shadow.blocks.all(block => block.closed_by == 2)
-  expect shadow.is_closed_by(0, deadline: 2) and not shadow.is_closed_by(0, deadline: 1)
+  inner = shadow.blocks[1..shadow.blocks.size - 1]
+  expect inner.size > 1 and inner.all(block => block.band == Band { earliest: 0, latest: 2 })
 
-  // This summary is true but loose, so reading the ranges again would give another answer.
-  shadow.blocks[0].closed_by = 9
-  expect not shadow.is_closed_by(0, deadline: 2)
+  // This band is true but loose, so reading the ranges again would change it.
+  loose = Band { earliest: 0, latest: 9 }
+  shadow.blocks[1].band = loose
+  expect shadow.faults(0, 1000, deadline: 9, now: 9).is_empty()
+  expect shadow.blocks[1].band == loose
 }
 
 // The blocks are tiny and the windows few, so ranges often merge across a block's edge.

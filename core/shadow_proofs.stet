@@ -81,38 +81,3 @@ proof fn neighbors(blocks: [Block], position: Position) {
     at == 0
   }
 }
-
-spec fn block_end(blocks: [Block], size: Int, block: Int) -> Int {
-  if 0 <= block + 1 < blocks.size { blocks[block + 1].start } else { size }
-}
-
-// The next block starts inside memory, and isn't empty.
-proof fn block_bounds(shadow: Shadow, block: Int) {
-  spec blocks = shadow.blocks
-
-  require shadow.is_sound(), 0 <= block < blocks.size
-
-  claim if block + 1 < blocks.size {
-    blocks[block + 1].start < block_end(blocks, shadow.size, block + 1)
-  }
-
-  if block + 1 < blocks.size {
-    neighbors(blocks, Position { block: block + 1, index: blocks[block + 1].ranges.size - 1 })
-  }
-}
-
-// A bound on a block's ranges is one on all of its addresses.
-proof fn block_closes_by(shadow: Shadow, block: Int, bound: Int) {
-  spec blocks = shadow.blocks
-
-  require shadow.is_sound(), 0 <= block < blocks.size
-  require every range in blocks[block].ranges { range.window.closes <= bound }
-
-  claim every address in blocks[block].start..block_end(blocks, shadow.size, block) {
-    shadow.window_at(address).closes <= bound
-  }
-
-  ranges = blocks[block].ranges
-  first = flattened(blocks[..block]).size
-  flat.ranges_close_by(shadow.ranges(), shadow.size, first, first + ranges.size - 1, bound)
-}

@@ -49,3 +49,36 @@ pub fn Window.problem(self, deadline: Epoch, now: Epoch) -> Problem? {
     :missing_fence
   }
 }
+
+// All the windows that close from `earliest` to `latest`, with both included.
+pub data Band { earliest: Bound, latest: Bound }
+
+pub const any_window = Band { earliest: 0, latest: not_yet }
+pub const no_window = Band { earliest: not_yet, latest: 0 }
+pub const unflushed = Band { earliest: not_yet, latest: not_yet }
+
+pub fn Band.holds(self, window: Window) -> Bool { @earliest <= window.closes <= @latest }
+
+pub fn Band.covers(self, other: Band) -> Bool {
+  @earliest <= other.earliest and other.latest <= @latest
+}
+
+pub fn Band.joined(self, other: Band) -> Band {
+  Band { earliest: min(@earliest, other.earliest), latest: max(@latest, other.latest) }
+}
+
+// The windows that have the same problem as this one, or that have none if it has none.
+pub fn Window.alike(self, deadline: Epoch, now: Epoch) -> Band {
+  claim every other: Window {
+    result.holds(other) == (other.problem(deadline, now) == @problem(deadline, now))
+  }
+
+  if @is_durable(deadline) { return Band { earliest: 0, latest: deadline } }
+  if @needs_flush() {
+    unflushed
+  } else if @is_durable(now) {
+    Band { earliest: deadline + 1, latest: now }
+  } else {
+    Band { earliest: max(deadline, now) + 1, latest: not_yet - 1 }
+  }
+}
