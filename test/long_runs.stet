@@ -95,4 +95,21 @@ fn expect_forgotten_flushes() {
   )
 }
 
-fn main() { expect_forgotten_flushes() }
+fn expect_safe_wipes() {
+  buffer = Span(4096, 65_536)
+  checker = run("2,000,000 commits beside scratch", 2_000_000, (edit memory, number) => {
+    if number == 1 { memory.declare_scratch(buffer) }
+    memory.store(if number <= 8192 { Span(buffer.at + 8 * (number - 1), 8) } else { buffer })
+    persist(edit memory, entry(1))
+    persist(edit memory, counter)
+    memory.check_order(entry(1), counter)
+  })
+
+  expect_same("{checker.range_count()}", "8197")
+  expect_same("{checker.finish()}", "no findings")
+}
+
+fn main() {
+  expect_forgotten_flushes()
+  expect_safe_wipes()
+}
