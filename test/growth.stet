@@ -39,6 +39,26 @@ fn judged_journal(commits: Int, entries: Habit, counting: Habit, judge: Judge, g
   }
 }
 
+type Sweep = store | clear | flush
+
+// Each commit writes one more word of a buffer, and then sweeps over all the words so far. That
+// leaves the older ones as they were: unflushed if it's a store or a clear, and else durable.
+fn swept_buffer(commits: Int, sweep: Sweep, grows_down: Bool) {
+  var checker = Checker(1 << 56)
+  for count in 1..=commits {
+    word = Span(4096 + 8 * if grows_down { commits - count } else { count - 1 }, 8)
+    Habit.forgets_flush.write(edit checker, word)
+    so_far = Span(if grows_down { word.at } else { 4096 }, 8 * count)
+    match sweep {
+      :store => checker.store(so_far)
+      :clear => checker.clear(so_far)
+      :flush => checker.flush(so_far)
+    }
+
+    Habit.persists.write(edit checker, counter)
+  }
+}
+
 data SlowGrowth { firmware: Text, times_as_slow: Int }
 
 // If the time grew with the square of a run's length, one long run would take up to 16 times as
@@ -71,5 +91,14 @@ fn expect_steady_checks(entries: Habit, counting: Habit) {
 fn main() {
   for entries in Habit.all {
     for counting in Habit.all { expect_steady_checks(entries, counting) }
+  }
+
+  for sweep in Sweep.all {
+    for grows_down in [false, true] {
+      expect_steady(
+        "sweep: {sweep}, grows down: {grows_down}",
+        commits => swept_buffer(commits, sweep, grows_down),
+      )
+    }
   }
 }
