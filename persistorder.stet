@@ -12,10 +12,10 @@ part core/flush_proofs, core/guard_proofs
 import sorted
 import ./core/finding { Fault, add_fault, are_runs, faults_of, has_unsafe, problem_at }
 import ./core/guards { FlagState, Guards, Watch }
-import ./core/ranges { Piece, changes_below }
+import ./core/ranges { changes_below }
 import ./core/shadow { Shadow }
 import ./core/span { Bounds, LineSize, is_line_edge, line_of, touches_line }
-import ./core/window { Bound, Epoch, Window, not_yet, untouched }
+import ./core/window { Bound, Epoch, Window, flushed, no_window, not_yet, unflushed, untouched }
 
 pub type Span = span.Span
 pub type Problem = finding.Problem
@@ -189,13 +189,18 @@ pub fn Checker.flush(edit self, bytes: Span) fails Misuse {
   @shadow.update(
     lines.start,
     lines.end,
+    flushed,
     window => window.after_flush(now),
-    piece => {
+    (piece, was_flushed) => {
       invariant was.has_gaps(gaps, lines, gap_start, done)
 
-      prove done == piece.start and piece.end <= lines.end and was.shadow.has_piece(piece)
-      if piece.window.needs_flush() {
-        needed = Bounds { start: piece.start, end: piece.end }.whole_lines(line_size, memory_size)
+      prove done == piece.start and piece.start < piece.end <= lines.end
+      prove every address in piece.start..piece.end {
+        was.window_at(address).needs_flush() != was_flushed
+      }
+
+      if not was_flushed {
+        needed = piece.whole_lines(line_size, memory_size)
         proof lines_up_to(was, gaps, lines, gap_start, piece, needed)
         add_gap(edit gaps, gap_start, needed.start)
         gap_start = needed.end
@@ -791,7 +796,7 @@ fn Checker.write_guarded(edit self, bytes: Bounds, is_clear: Bool) {
 inline fn Checker.record_store(edit self, bytes: Bounds) {
   @count_step()
   now = @now
-  @shadow.update(bytes.start, bytes.end, window => window.after_store(now), _ => {})
+  @shadow.update(bytes.start, bytes.end, unflushed, window => window.after_store(now), (_, _) => {})
 }
 
 // Makes it as if scratch bytes had never been stored to. That would change the answers about them,
@@ -809,7 +814,7 @@ fn Checker.forget_scratch(edit self) {
       @window_at(address) == if is_done { untouched } else { (old self).window_at(address) }
     }
 
-    @shadow.update(bytes.start, bytes.end, _ => untouched, _ => {})
+    @shadow.update(bytes.start, bytes.end, no_window, _ => untouched, (_, _) => {})
   }
 }
 

@@ -24,18 +24,17 @@ proof fn lines_up_to(
   gaps: [Fault],
   lines: Bounds,
   gap_start: Int,
-  piece: Piece,
+  piece: Bounds,
   needed: Bounds,
 ) {
   spec line_size = was.line_size
 
   require was.has_gaps(gaps, lines, gap_start, piece.start),
     piece.start < piece.end <= lines.end <= was.size()
-  require was.shadow.has_piece(piece), piece.window.needs_flush()
+  require every address in piece.start..piece.end { was.window_at(address).needs_flush() }
   require is_line_edge(lines.end, line_size, was.size()),
     is_line_edge(lines.start, line_size, was.size())
-  require needed
-    == Bounds { start: piece.start, end: piece.end }.whole_lines(line_size, was.shadow.size)
+  require needed == piece.whole_lines(line_size, was.shadow.size)
 
   claim lines.start <= needed.start and gap_start <= needed.end <= lines.end
   claim every address in piece.end..needed.end {

@@ -10,6 +10,7 @@ part shadow_proofs
 
 import ./finding { Fault, add_fault, are_runs, problem_at }
 import ./ranges as flat { Piece, Range, are_merged, end_in, is_part_of, overwritten, window_in }
+import ./span { Bounds }
 import ./window { Band, Epoch, Window, any_window, no_window, untouched }
 
 // A block is never empty. `start` repeats its first range's, so a search needn't look inside.
@@ -83,7 +84,7 @@ pub inline fn Shadow.each(self, start: Size, end: Size, visit: fn(Piece)) {
   proved require @is_sound()
 
   if start == end { return }
-  var position = @find(start), at = start
+  var position = @find(start, near: @recent), at = start
   loop {
     // Each piece starts where the last one ended, inside the range at `position`.
     invariant @holds(position, at) and at < end
@@ -128,30 +129,31 @@ pub fn Shadow.faults(
 
   var faults = List<Fault>(), at = start
   if start == end { return faults }
-  var position = @find(start)
+  var position = @find(start, near: @recent)
   @sum_up(position.block + 1, end)
   loop {
     invariant @holds(position, at) and start <= at < end
     invariant @has_faults(faults, start, at, deadline, now)
 
     window = @piece_at(position, at, end).window
-    next = @next_outside(window.alike(deadline, now), position, end)
-    until = if next is some(found) { @range(found).start } else { end }
+    until = @run_end(window.alike(deadline, now), position, end)
     if window.problem(deadline, now) is some(problem) { add_fault(edit faults, problem, at, until) }
-    position = next else return faults
+    if until == end { return faults }
+    position = @find(until, near: position)
     at = until
   }
 }
 
-// Returns the first range after `from` whose window isn't in the band, if it starts before `end`.
-fn Shadow.next_outside(self, band: Band, from: Position, end: Size) -> Position? {
+// Returns where the windows first leave the band after the range at `from`, or `end` if that's
+// sooner.
+fn Shadow.run_end(self, band: Band, from: Position, end: Size) -> Size {
   var block = from.block, first = from.index + 1
   while block < @blocks.size and @blocks[block].start < end {
     if not band.covers(@blocks[block].band) {
       ranges = @blocks[block].ranges
       for index in first..ranges.size {
-        if ranges[index].start >= end { return none }
-        if not band.holds(ranges[index].window) { return Position { block, index } }
+        range = ranges[index]
+        if range.start >= end or not band.holds(range.window) { return min(range.start, end) }
       }
     }
 
@@ -159,7 +161,7 @@ fn Shadow.next_outside(self, band: Band, from: Position, end: Size) -> Position?
     first = 0
   }
 
-  none
+  end
 }
 
 // Narrows the bands of the blocks from `first` on that lie wholly below address `end`.
@@ -185,16 +187,19 @@ fn Block.sum_up(edit self) {
 }
 
 // Gives each address from `start` up to `end` the window that `change` returns for its old one.
-// It visits each piece first, in order.
+// That has to leave the windows in the band `kept` as they are, so a run of those costs just one
+// search. It visits each such run and each other piece in order, and says whether it's kept.
 pub inline fn Shadow.update(
   edit self,
   start: Size,
   end: Size,
+  kept: Band,
   change: pure fn(Window) -> Window,
-  visit: fn(Piece),
+  visit: fn(Bounds, Bool),
 ) {
   require start <= end <= @size
   proved require @is_sound()
+  proved require every window: Window { not kept.holds(window) or change(window) == window }
   claim @is_sound() and @size == old @size
   claim every address in 0..@size {
     @window_at(address)
@@ -216,14 +221,19 @@ pub inline fn Shadow.update(
         }
     }
 
-    position = @find(at)
+    position = @find(at, near: @recent)
     @recent = position
     piece = @piece_at(position, at, end)
-    visit(piece)
-    window = change(piece.window)
-    @set_piece(position, Piece { ..piece, window })
-    prove start <= at < piece.end <= end
-    at = piece.end
+    if at == start and piece.end < end { @sum_up(position.block + 1, end) }
+    is_kept = kept.holds(piece.window)
+    until = if is_kept and piece.end < end { @run_end(kept, position, end) } else { piece.end }
+    visit(Bounds { start: at, end: until }, is_kept)
+    if not is_kept {
+      @set_piece(position, Piece { ..piece, window: change(piece.window) })
+    }
+
+    prove start <= at < until <= end
+    at = until
   }
 }
 
@@ -295,25 +305,26 @@ fn Shadow.end_of(self, position: Position) -> Size {
   if @after(position) is some(next) { @range(next).start } else { @size }
 }
 
-// Returns the position of the range that holds an address.
-fn Shadow.find(self, address: Size) -> Position {
+// Returns the position of the range that holds an address. It's quickest at `near`, or just after
+// it.
+fn Shadow.find(self, address: Size, near: Position) -> Position {
   proved require @is_sound() and address < @size
   claim never panics
   claim @holds(result, address)
 
-  block = @find_block(address)
-  index = find_near(@blocks[block].ranges, @recent.index, address, each => each.start)
+  block = @find_block(address, near.block)
+  index = find_near(@blocks[block].ranges, near.index, address, each => each.start)
   proof neighbors(@blocks, Position { block, index })
   Position { block, index }
 }
 
-fn Shadow.find_block(self, address: Size) -> Size {
+fn Shadow.find_block(self, address: Size, guess: Size) -> Size {
   proved require @is_sound()
   claim never panics
   claim result < @blocks.size and @blocks[result].start <= address
   claim result + 1 == @blocks.size or address < @blocks[result + 1].start
 
-  find_near(@blocks, @recent.block, address, each => each.start)
+  find_near(@blocks, guess, address, each => each.start)
 }
 
 // Returns the index of the last item that starts at or before the address. It tries `guess` and

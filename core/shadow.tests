@@ -2,7 +2,7 @@ import random
 import ./finding { Problem }
 
 fn Shadow.set(edit self, start: Size, end: Size, window: Window) {
-  @update(start, end, _ => window, _ => {})
+  @update(start, end, no_window, _ => window, (_, _) => {})
 }
 
 fn Shadow.pieces(self, start: Size, end: Size) -> List<Piece> {
@@ -23,6 +23,25 @@ fn runs(windows: [Window], start: Size, end: Size) -> List<Piece> {
   }
 
   pieces
+}
+
+// What an update should visit: each of those runs, with neighbors that are both kept made one.
+fn visits(windows: [Window], start: Size, end: Size, kept: Band) -> List<(Bounds, Bool)> {
+  var expected = List<(Bounds, Bool)>()
+  for piece in runs(windows, start, end) {
+    is_kept = kept.holds(piece.window)
+    if is_kept and edit expected.last() is some(last) and last.1 {
+      last.0.end = piece.end
+    } else {
+      expected.push((Bounds { start: piece.start, end: piece.end }, is_kept))
+    }
+  }
+
+  expected
+}
+
+fn stepped(was: Window, step: Size, kept: Band) -> Window {
+  if kept.holds(was) { was } else { window((was.opens + step) % 3) }
 }
 
 fn expect_sound_blocks(shadow: Shadow) {
@@ -87,10 +106,18 @@ test "it agrees with a list that has a window for each address" (seed: u32) {
 
     // The new window depends on the old, which shows up an address that's changed twice.
     step = rng.below(3)
-    var visited = List<Piece>()
-    shadow.update(start, end, was => window((was.opens + step) % 3), piece => visited.push(piece))
-    expect visited == runs(plain, start, end)
-    for at in start..end { plain[at] = window((plain[at].opens + step) % 3) }
+    kept = Band { earliest: rng.below(5), latest: rng.below(4) }
+    var visited = List<(Bounds, Bool)>()
+    shadow.update(
+      start,
+      end,
+      kept,
+      was => stepped(was, step, kept),
+      (bytes, is_kept) => { visited.push((bytes, is_kept)) },
+    )
+
+    expect visited == visits(plain, start, end, kept)
+    for at in start..end { plain[at] = stepped(plain[at], step, kept) }
 
     expect shadow.pieces(0, size) == runs(plain, 0, size)
     expect shadow.pieces(start, end) == runs(plain, start, end)

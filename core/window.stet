@@ -56,6 +56,7 @@ pub data Band { earliest: Bound, latest: Bound }
 pub const any_window = Band { earliest: 0, latest: not_yet }
 pub const no_window = Band { earliest: not_yet, latest: 0 }
 pub const unflushed = Band { earliest: not_yet, latest: not_yet }
+pub const flushed = Band { earliest: 0, latest: not_yet - 1 }
 
 pub fn Band.holds(self, window: Window) -> Bool { @earliest <= window.closes <= @latest }
 
