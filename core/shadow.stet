@@ -5,6 +5,7 @@
 //
 // Ranges that differ are often all alike to a call, such as the entries of a journal that were
 // never flushed. So a block is summed up by a band of windows, which lets a search pass it unread.
+// So is a group of blocks.
 
 part shadow_proofs
 
@@ -25,12 +26,17 @@ data Position { block: Size, index: Size }
 
 type BlockLimit = Int where 4 <= it <= 1024
 
+// How many blocks in a row make a group.
+const group_size = 32
+
 pub type Shadow {
   pub readonly size: Size,
   // How many ranges a block may have while the blocks are few. Only the last may have under a
   // quarter as many.
   block_limit: BlockLimit,
   blocks: List<Block>,
+  // Each covers the bands of its group's blocks. The later groups may have none yet.
+  group_bands: List<Band> = [],
   // Where the last update was, and so probably the next. It may be out of date.
   recent: Position = Position { block: 0, index: 0 },
 }
@@ -149,28 +155,62 @@ pub fn Shadow.faults(
 fn Shadow.run_end(self, band: Band, from: Position, end: Size) -> Size {
   var block = from.block, first = from.index + 1
   while block < @blocks.size and @blocks[block].start < end {
-    if not band.covers(@blocks[block].band) {
-      ranges = @blocks[block].ranges
-      for index in first..ranges.size {
-        range = ranges[index]
-        if range.start >= end or not band.holds(range.window) { return min(range.start, end) }
-      }
+    if @group_bands.get(block / group_size) is some(known) and band.covers(known) {
+      block = (block / group_size + 1) * group_size
+    } else if @blocks[block].first_outside(band, first, end) is some(found) {
+      return found
+    } else {
+      block += 1
     }
 
-    block += 1
     first = 0
   }
 
   end
 }
 
-// Narrows the bands of the blocks from `first` on that lie wholly below address `end`.
+// Returns the start of the first range from index `first` on whose window isn't in the band, if
+// that's before `end`.
+fn Block.first_outside(self, band: Band, first: Size, end: Size) -> Size? {
+  if band.covers(@band) { return none }
+  for index in first..@ranges.size {
+    range = @ranges[index]
+    if range.start >= end { return none }
+    if not band.holds(range.window) { return range.start }
+  }
+
+  none
+}
+
+// Narrows the bands of the blocks and groups that lie wholly between block `first` and address
+// `end`.
 fn Shadow.sum_up(edit self, first: Size, end: Size) {
   var block = first
-  while block + 1 < @blocks.size and @blocks[block + 1].start <= end {
-    @blocks[block].sum_up()
-    block += 1
+  while @starts_by(block + 1, end) {
+    if block % group_size == 0 and @starts_by(block + group_size, end) {
+      @sum_up_group(block / group_size)
+      block += group_size
+    } else {
+      @blocks[block].sum_up()
+      block += 1
+    }
   }
+}
+
+fn Shadow.starts_by(self, block: Size, address: Size) -> Bool {
+  block < @blocks.size and @blocks[block].start <= address
+}
+
+fn Shadow.sum_up_group(edit self, group: Size) {
+  @group_bands.grow_to(group + 1, any_window)
+  if @group_bands[group] != any_window { return }
+  var band = no_window
+  for block in group * group_size..(group + 1) * group_size {
+    @blocks[block].sum_up()
+    band = band.joined(@blocks[block].band)
+  }
+
+  @group_bands[group] = band
 }
 
 fn Block.sum_up(edit self) {
@@ -349,7 +389,7 @@ fn Shadow.overwrite(edit self, position: Position, piece: Piece) {
   spec before = @blocks
   spec was = @ranges()
   proof neighbors(@blocks, position)
-  @blocks[position.block].band = any_window
+  @reset_band(position.block)
   proof one_block_changed(before, @blocks, position.block)
   prove @ranges() == was and index_of(@blocks, position) == index
   proof neighbors(@blocks, position)
@@ -393,6 +433,14 @@ fn Shadow.overwrite(edit self, position: Position, piece: Piece) {
   @rebalance(position.block)
 }
 
+fn Shadow.reset_band(edit self, block: Size) {
+  @blocks[block].band = any_window
+  if edit @group_bands.get(block / group_size) is some(band) { band = any_window }
+}
+
+// Adding or removing a block here moves the later ones between groups.
+fn Shadow.regroup_from(edit self, block: Size) { @group_bands.truncate(block / group_size) }
+
 fn Shadow.insert_after(edit self, position: Position, range: Range) {
   spec was = flattened(old @blocks)
   spec index = index_of(old @blocks, position)
@@ -412,9 +460,9 @@ fn Shadow.remove(edit self, position: Position) {
   claim 0 <= index < was.size and @ranges() == was[..index] + was[index + 1..]
 
   spec before = @blocks
+  @reset_band(position.block)
   edit block = @blocks[position.block]
   block.ranges.remove(position.index)
-  block.band = any_window
   if block.ranges.first() is some(first) { block.start = first.start }
   proof one_block_changed(before, @blocks, position.block)
 }
@@ -437,6 +485,7 @@ fn Shadow.rebalance(edit self, block: Size) {
   spec given = @blocks
   if @blocks[block].ranges.size < @block_limit / 4 {
     if block + 1 < @blocks.size {
+      @regroup_from(block)
       next = @blocks.remove(block + 1)
       edit joined = @blocks[block]
       joined.ranges.append(next.ranges)
@@ -451,6 +500,7 @@ fn Shadow.rebalance(edit self, block: Size) {
 
   count = @blocks[block].ranges.size
   if count > @current_limit() {
+    @regroup_from(block)
     spec whole = @blocks
     ranges = @blocks[block].ranges.split_off(count / 2)
     @blocks[block].ranges.shrink_to_fit()  // As a journal grows, this half won't be filled again.

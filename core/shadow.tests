@@ -1,5 +1,6 @@
 import random
 import ./finding { Problem }
+import ./window { not_yet }
 
 fn Shadow.set(edit self, start: Size, end: Size, window: Window) {
   @update(start, end, no_window, _ => window, (_, _) => {})
@@ -126,18 +127,51 @@ test "it agrees with a list that has a window for each address" (seed: u32) {
 
     // This also fills in the blocks' summaries, which the next update mustn't leave stale.
     (low, high, deadline) = (rng.below(10), size - rng.below(10), rng.below(4))
-    var found = List<(Int, Problem)>(), expected = List<(Int, Problem)>()
-    for fault in shadow.faults(low, high, deadline, now: 2) {
-      for at in fault.bytes.at..fault.bytes.at + fault.bytes.size {
-        found.push((at, fault.problem))
+    expect_faults(edit shadow, plain, low, high, deadline)
+  }
+}
+
+fn expect_faults(edit shadow: Shadow, plain: [Window], low: Size, high: Size, deadline: Epoch) {
+  var found = List<(Int, Problem)>(), expected = List<(Int, Problem)>()
+  for fault in shadow.faults(low, high, deadline, now: 2) {
+    for at in fault.bytes.at..fault.bytes.at + fault.bytes.size { found.push((at, fault.problem)) }
+  }
+
+  for at in low..high {
+    if plain[at].problem(deadline, now: 2) is some(problem) { expected.push((at, problem)) }
+  }
+
+  expect found == expected
+}
+
+// Each address starts as a range of its own, and all close together, so whole groups are passed.
+test "a search finds a change among thousands of ranges that are alike" (seed: u32) {
+  size = 2000
+  closings = [1, 2, 3, not_yet]
+  var rng = random.new(seed), shadow = Shadow.new(size, 4 + rng.below(10))
+  usual = closings[rng.below(4)]
+  var plain = List.filled_by(size, at => Window { opens: at, closes: usual })
+  for at in 0..size { shadow.set(at, at + 1, plain[at]) }
+  expect_faults(edit shadow, plain, 0, size, deadline: 1)
+  expect shadow.group_bands.count(band => band == Band { earliest: usual, latest: usual }) > 4
+
+  for _ in 0..20 {
+    start = rng.below(size)
+    end = min(start + 1 + rng.below(1 << rng.below(6)), size)
+    changed = Window { opens: 0, closes: closings[rng.below(4)] }
+    shadow.set(start, end, changed)
+    for at in start..end { plain[at] = changed }
+    expect_faults(edit shadow, plain, rng.below(500), size - rng.below(500), rng.below(3))
+
+    // That may have joined blocks. Undoing it splits them again.
+    if rng.chance(0.7) {
+      for at in start..end {
+        plain[at] = Window { opens: at, closes: usual }
+        shadow.set(at, at + 1, plain[at])
       }
     }
 
-    for at in low..high {
-      if plain[at].problem(deadline, now: 2) is some(problem) { expected.push((at, problem)) }
-    }
-
-    expect found == expected
+    expect_sound_blocks(shadow)
   }
 }
 
