@@ -109,7 +109,35 @@ fn expect_safe_wipes() {
   expect_same("{checker.finish()}", "no findings")
 }
 
+fn expect_shared_counter() {
+  var checker = run("50,000 guards on one counter", 50_000, (edit memory, number) => {
+    persist(edit memory, entry(number))
+    memory.guard(entry(number), counter)
+    persist(edit memory, counter)
+  })
+
+  expect_same("{(copy checker).finish()}", "no findings")
+
+  checker.store(entry(9))
+  checker.store(entry(7))
+  checker.flush(entry(7))
+  for _ in 0..2 { persist(edit checker, counter) }
+  expect_unsafe(
+    checker.finish(),
+    count: 6,
+    first: [
+      "step 300001: overwrite of 64 bytes at 576, while the flag at 0 is set",
+      "step 300002: overwrite of 64 bytes at 448, while the flag at 0 is set",
+      "step 300004: missing fence of 64 bytes at 448, so the flag at 0 may be durable first",
+      "step 300004: missing flush of 64 bytes at 576, so the flag at 0 may be durable first",
+      "step 300007: missing flush of 64 bytes at 576, so the flag at 0 may be durable first",
+    ],
+    last: ["step 300009 (end of run): missing flush of 64 bytes at 576"],
+  )
+}
+
 fn main() {
   expect_forgotten_flushes()
   expect_safe_wipes()
+  expect_shared_counter()
 }
