@@ -59,6 +59,40 @@ fn swept_buffer(commits: Int, sweep: Sweep, grows_down: Bool) {
   }
 }
 
+type Declaring = at_start | before_entry | after_entry
+
+// What the firmware does before it adds an entry. A rewrite is of an earlier entry.
+type Preparing = nothing | clears | rewrites | clears_and_rewrites | leaves_scratch | drops_a_guard
+
+// Each entry has a guard, and they all share the counter.
+fn guarded_journal(commits: Int, counting: Habit, declaring: Declaring, preparing: Preparing) {
+  var checker = Checker(1 << 56)
+  if declaring == :at_start {
+    for count in 1..=commits { checker.guard(Span(64 * count, 64), counter) }
+  }
+
+  for count in 1..=commits {
+    entry = Span(64 * count, 64)
+    if preparing is :clears | :clears_and_rewrites {
+      checker.clear(counter)
+      counting.follow(edit checker, counter)
+    }
+
+    match preparing {
+      :rewrites | :clears_and_rewrites =>
+        Habit.persists.write(edit checker, Span(64 + 64 * (count / 2), 64))
+      :leaves_scratch => checker.store(Span((1 << 40) + 16 * count, 8))
+      :drops_a_guard => checker.drop_guard(checker.guard(entry, counter))
+      :nothing | :clears => {}
+    }
+
+    if declaring == :before_entry { checker.guard(entry, counter) }
+    Habit.persists.write(edit checker, entry)
+    if declaring == :after_entry { checker.guard(entry, counter, is_set: count % 2 == 0) }
+    counting.write(edit checker, counter)
+  }
+}
+
 data SlowGrowth { firmware: Text, times_as_slow: Int }
 
 // If the time grew with the square of a run's length, one long run would take up to 16 times as
@@ -71,7 +105,9 @@ fn expect_steady(firmware: Str, run: fn(Int) fails Misuse) {
     run(16 * 2000)
     (short, long) = (middle - start, Clock.monotonic() - middle)
     if long <= short * 5 { return }
-    if tries == 5 {
+
+    // Each run should take a small fraction of a second, so a minute is no accident.
+    if tries == 5 or long > 1m {
       fail SlowGrowth { firmware, times_as_slow: long.micros() / short.micros() }
     }
   }
@@ -88,7 +124,20 @@ fn expect_steady_checks(entries: Habit, counting: Habit) {
   }
 }
 
+fn expect_steady_guards(counting: Habit) {
+  for declaring in Declaring.all {
+    for preparing in Preparing.all {
+      expect_steady(
+        "counter: {counting}, guards declared {declaring}, before each entry: {preparing}",
+        commits => guarded_journal(commits, counting, declaring, preparing),
+      )
+    }
+  }
+}
+
 fn main() {
+  for counting in Habit.all { expect_steady_guards(counting) }
+
   for entries in Habit.all {
     for counting in Habit.all { expect_steady_checks(entries, counting) }
   }
