@@ -11,7 +11,8 @@ part core/flush_proofs, core/guard_proofs
 
 import sorted
 import ./core/finding { Fault, add_fault, are_runs, faults_of, has_unsafe, problem_at }
-import ./core/guards { FlagState, Guards, Watch }
+import ./core/flag_history { FlagState }
+import ./core/guards { Guards, Judge, Watch }
 import ./core/ranges { changes_below }
 import ./core/shadow { Shadow }
 import ./core/span { Bounds, LineSize, is_line_edge, line_of, touches_line }
@@ -396,23 +397,7 @@ pub fn Checker.is_durable(self, bytes: Span) -> Bool fails Misuse {
     result == every address in bytes.at..bytes.end() { @window_at(address).is_durable(@now) }
   }
 
-  Bounds { start, end } = @bounds(bytes)
-  var all_durable = true
-  spec var done = start
-  @shadow.each(start, end, piece => {
-    invariant if all_durable {
-      every address in start..done { @window_at(address).is_durable(@now) }
-    }
-
-    // Otherwise some byte that was visited is the reason.
-    invariant all_durable or any address in start..end { not @window_at(address).is_durable(@now) }
-
-    prove done == piece.start and start <= done < end and @window_at(done) == piece.window
-    if not piece.window.is_durable(@now) { all_durable = false }
-    spec done = piece.end
-  })
-
-  all_durable
+  @shadow.are_durable(@bounds(bytes), @now)
 }
 
 // Lists the intervals of those bytes that have been stored to, in order of address.
@@ -630,10 +615,8 @@ internal spec fn Checker.watch_after(self, number: Int, bytes: Bounds, is_clear:
   watch = try @watch(number)
   if watch.is_set_by(bytes, is_clear) {
     Watch { ..watch, state: :set }
-  } else if watch.is_touched_by(bytes) and not @may_be_set(watch) {
-    Watch { ..watch, state: :clear }
   } else if watch.flag.overlaps(bytes) {
-    Watch { ..watch, state: :clearing }
+    Watch { ..watch, state: if @may_be_set(watch) { :clearing } else { :clear } }
   } else {
     watch
   }
@@ -747,7 +730,7 @@ inline fn Checker.write(edit self, bytes: Bounds, is_clear: Bool) {
   if @guards.is_empty() { @record_store(bytes) } else { @write_guarded(bytes, is_clear) }
 }
 
-// Records a store, and has each guard that it touches judge it.
+// Records a store, and has each guard that may object judge it.
 fn Checker.write_guarded(edit self, bytes: Bounds, is_clear: Bool) {
   proved require bytes.end <= @size()
   claim @has_written(old self, bytes, is_clear)
@@ -755,12 +738,12 @@ fn Checker.write_guarded(edit self, bytes: Bounds, is_clear: Bool) {
   spec was = self
 
   // An overwrite goes by the state just before the store, and a commit by that just after.
-  touched = @guards.touched_by(bytes)
-  prove every number in touched { @watch(number) is not none }
-  risks = touched.map(number => @risk(@guards.get(number)))
+  judges = @guards.write(bytes, is_clear, @shadow, @now)
+  spec touched = judges.map(judge => judge.number)
+  risks = judges.map(judge => @risk(judge.watch))
   @record_store(bytes)
   spec var done = 0
-  for i, number in touched {
+  for i, judge in judges {
     invariant @has_stored(was, bytes) and @adds_labeled(was) and @declared() == was.declared()
 
     // The guards below `done` have judged the store, and the others are as they were.
@@ -772,10 +755,11 @@ fn Checker.write_guarded(edit self, bytes: Bounds, is_clear: Bool) {
     }
 
     spec before = self
+    spec number = judge.number
     prove touched.has(number) and done <= number
     prove every other in done..number { not touched.has(other) }
     proof untouched_guards_are_silent(was, @added_since(was), done, number, bytes, is_clear)
-    @judge_store(number, bytes, is_clear, risks[i])
+    @judge_store(judge, bytes, is_clear, risks[i])
     proof is_own_report(was, before, self, number, bytes, is_clear)
     prove @added_since(was) == before.added_since(was) + @added_since(before)
     proof one_more_report(
@@ -849,27 +833,22 @@ fn Checker.risk(self, watch: Watch) -> Problem? {
 }
 
 // Has one guard judge the store that was just recorded. `risk` is from before that store.
-fn Checker.judge_store(edit self, number: Int, bytes: Bounds, is_clear: Bool, risk: Problem?) {
-  proved require @watch(number) is not none
-  claim @has_judged(old self, number, bytes, is_clear, risk)
+fn Checker.judge_store(edit self, judge: Judge, bytes: Bounds, is_clear: Bool, risk: Problem?) {
+  proved require @watch(judge.number) is not none
+  claim @has_judged(old self, judge.number, bytes, is_clear, risk)
 
-  watch = @guards.get(number)
+  Judge { number, watch } = judge
   if watch.is_set_by(bytes, is_clear) {
-    @guards.set_state(number, :set)
-    @judge_commit(watch)
-  } else if risk is some(problem) {
-    if watch.flag.overlaps(bytes) { @guards.set_state(number, :clearing) }
-    if watch.data.overlaps(bytes) {
-      written = Span.between(max(watch.data.start, bytes.start), min(watch.data.end, bytes.end))
-      @report([Fault { problem, bytes: written }], watch.flag.span())
-    }
-  } else {
-    @guards.set_state(number, :clear)
+    if @judge_commit(watch) { @guards.acquit(number) }
+  } else if risk is some(problem) and watch.data.overlaps(bytes) {
+    written = Span.between(max(watch.data.start, bytes.start), min(watch.data.end, bytes.end))
+    @report([Fault { problem, bytes: written }], watch.flag.span())
   }
 }
 
-inline fn Checker.judge_commit(edit self, watch: Watch) {
-  _ = @check(watch.data, deadline: @now, flag: watch.flag.span())
+// Reports the guard's data that isn't durable, or else returns true.
+inline fn Checker.judge_commit(edit self, watch: Watch) -> ignorable Bool {
+  @check(watch.data, deadline: @now, flag: watch.flag.span())
 }
 
 // Returns the first epoch in which any of the bytes might have become durable, or none if they've

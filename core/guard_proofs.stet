@@ -82,7 +82,7 @@ proof fn untouched_guards_are_silent(
   decreases high - low
   require 0 <= low <= high, was.are_reports(findings, low, bytes, is_clear)
   require every number in low..high {
-    not (was.watch(number) is some(watch) and watch.is_touched_by(bytes))
+    not (was.watch(number) is some(watch) and watch.data.overlaps(bytes))
   }
 
   claim was.are_reports(findings, high, bytes, is_clear)

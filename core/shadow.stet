@@ -150,6 +150,22 @@ pub fn Shadow.faults(
   }
 }
 
+pub spec fn Shadow.has_closed(self, bytes: Bounds, now: Epoch) -> Bool {
+  every address in bytes.start..bytes.end { @window_at(address).is_durable(now) }
+}
+
+pub fn Shadow.are_durable(self, bytes: Bounds, now: Epoch) -> Bool {
+  require bytes.end <= @size
+  proved require @is_sound()
+  claim result == @has_closed(bytes, now)
+
+  Bounds { start, end } = bytes
+  if start == end { return true }
+  position = @find(start, near: @recent)
+  @piece_at(position, start, end).window.is_durable(now)
+    and @run_end(Band { earliest: 0, latest: now }, position, end) == end
+}
+
 // Returns where the windows first leave the band after the range at `from`, or `end` if that's
 // sooner.
 fn Shadow.run_end(self, band: Band, from: Position, end: Size) -> Size {

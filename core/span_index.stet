@@ -90,10 +90,7 @@ pub fn SpanIndex.remove(edit self, bytes: Bounds, owner: Size) {
 
 // Lists each owner once, in increasing order.
 pub fn SpanIndex.owners_touching(self, bytes: Bounds) -> List<Int> {
-  claim every j in 0..result.size {
-    every i in 0..j { result[i] < result[j] }
-  }
-
+  claim is_increasing(result)
   claim every owner: Int { result.has(owner) == @is_touched(owner, bytes) }
 
   var owners = List<Int>()
@@ -114,9 +111,24 @@ pub fn SpanIndex.owners_touching(self, bytes: Bounds) -> List<Int> {
     add_owners(edit owners, tiles, low, bytes.end)
   }
 
-  owners.sort()
-  owners.dedup()
+  sort_distinct(edit owners)
   owners
+}
+
+// Sorts the numbers, and keeps one of each.
+pub fn sort_distinct(edit numbers: List<Int>) {
+  claim is_increasing(numbers)
+  claim every number: Int { numbers.has(number) == (old numbers).has(number) }
+
+  if numbers.size < 2 { return }  // That's the usual case, and a sort isn't free even then.
+  numbers.sort()
+  numbers.dedup()
+}
+
+pub spec fn is_increasing(numbers: [Int]) -> Bool {
+  every j in 0..numbers.size {
+    every i in 0..j { numbers[i] < numbers[j] }
+  }
 }
 
 // Adds the owner of each tile that starts from `low` up to `high`.

@@ -331,6 +331,32 @@ test "they agree as guards come and go, and guards leave the shadow state alone"
   trial.finish()
 }
 
+// Guards that join a flag at different times disagree about its state, and its first guard may
+// leave.
+test "they agree when many guards share two flags" (seed: u32) {
+  var trial = Trial(random.new(seed), size: 16, line_size: 2)
+  flags = [Span(0, 2), Span(1, 2)]
+  for _ in 0..150 {
+    flag = flags[if trial.rng.chance(0.8) { 0 } else { 1 }]
+    data = Span(3 + trial.rng.below(10), trial.rng.below(4))
+    match trial.rng.below(14) {
+      0 | 1 => trial.guard(data, flag, is_set: trial.rng.chance(0.5))
+      2 => if not trial.standing.is_empty() { trial.drop_random_guard() }
+      3 => trial.store(flag)
+      4 | 5 => trial.store(flag, is_clear: true)
+      6..=8 => trial.store(data)
+      9 => trial.flush(flag)
+      10 => trial.flush(Span(0, 16))
+      11 | 12 => trial.fence()
+      else => trial.store(Span(0, trial.rng.below(8)), is_clear: trial.rng.chance(0.5))
+    }
+
+    expect trial.checker.findings == trial.expected
+  }
+
+  trial.finish()
+}
+
 test "they agree when scratch is declared among guards and checks" (seed: u32) {
   var rng = random.new(seed)
   (size, line_size) = (1 + rng.below(48), 1 << rng.below(4))
