@@ -1,7 +1,7 @@
 // What a list of ranges says about each address. core/shadow.stet keeps such a list in blocks, and
 // is proved against these definitions.
 
-import ./window { Window, untouched }
+import ./window { Band, Window, untouched }
 
 // It ends where the next range starts, or else with memory.
 pub data Range { start: Size, window: Window }
@@ -95,6 +95,30 @@ pub proof fn one_range_for_each_change(ranges: [Range], size: Int, index: Int) {
 
   range_has_its_window(ranges, size, index)
   if index > 0 { one_range_for_each_change(ranges, size, index - 1) }
+}
+
+// Whether the band holds each range from index `first` up to `stop` that starts before `end`.
+pub spec fn is_run(ranges: [Range], band: Band, first: Int, stop: Int, end: Int) -> Bool {
+  0 <= first < stop <= ranges.size
+    and every i in first..stop { ranges[i].start >= end or band.holds(ranges[i].window) }
+}
+
+// Then it holds all of their addresses before `end`.
+pub proof fn run_is_in_band(
+  ranges: [Range],
+  size: Int,
+  band: Band,
+  first: Int,
+  stop: Int,
+  end: Int,
+) {
+  require are_merged(ranges, size), is_run(ranges, band, first, stop, end)
+  claim every address in ranges[first].start..min(end_in(ranges, size, stop - 1), end) {
+    band.holds(window_in(ranges, address))
+  }
+
+  range_has_its_window(ranges, size, stop - 1)
+  if first < stop - 1 { run_is_in_band(ranges, size, band, first, stop - 1, end) }
 }
 
 pub proof fn overwriting_keeps_them_merged(ranges: [Range], size: Int, index: Int, piece: Piece) {

@@ -57,7 +57,9 @@ pub spec fn Shadow.has_piece(self, piece: Piece) -> Bool {
 }
 
 // Each public method relies on this, and keeps it true. The private ones break it for a while.
-pub spec fn Shadow.is_sound(self) -> Bool { are_merged(@ranges(), @size) and are_sound(@blocks) }
+pub spec fn Shadow.is_sound(self) -> Bool {
+  are_merged(@ranges(), @size) and are_sound(@blocks) and are_grouped(@blocks, @group_bands)
+}
 
 spec fn Block.is_sound(self) -> Bool {
   @ranges.size > 0 and @start == @ranges[0].start and @is_summed_up()
@@ -136,8 +138,10 @@ pub fn Shadow.faults(
   var faults = List<Fault>(), at = start
   if start == end { return faults }
   var position = @find(start, near: @recent)
-  @sum_up(position.block + 1, end)
+  @sum_up(position, end)
+  prove every address: Int { @window_at(address) == (old self).window_at(address) }
   loop {
+    decreases end - at
     invariant @holds(position, at) and start <= at < end
     invariant @has_faults(faults, start, at, deadline, now)
 
@@ -169,40 +173,80 @@ pub fn Shadow.are_durable(self, bytes: Bounds, now: Epoch) -> Bool {
 // Returns where the windows first leave the band after the range at `from`, or `end` if that's
 // sooner.
 fn Shadow.run_end(self, band: Band, from: Position, end: Size) -> Size {
+  spec index = index_of(@blocks, from)
+  proved require @is_sound() and has(@blocks, from) and end <= @size
+  proved require 0 <= index < @ranges().size and band.holds(@ranges()[index].window)
+  claim min(end_in(@ranges(), @size, index), end) <= result <= end
+  claim every address in @ranges()[index].start..result { band.holds(@window_at(address)) }
+  claim result == end or not band.holds(@window_at(result))
+
   var block = from.block, first = from.index + 1
+  spec var stop = index + 1
   while block < @blocks.size and @blocks[block].start < end {
+    invariant stop == index_of(@blocks, Position { block, index: first })
+    invariant first == 0 or (block < @blocks.size and first <= @blocks[block].ranges.size)
+    invariant flat.is_run(@ranges(), band, index, stop, end)
+
+    proof block_in_list(@blocks, block)
     if @group_bands.get(block / group_size) is some(known) and band.covers(known) {
-      block = (block / group_size + 1) * group_size
+      next = (block / group_size + 1) * group_size
+      proof blocks_are_in_band(@blocks, band, block, min(next, @blocks.size))
+      proof blocks_are_in_band(@blocks, band, block + 1, min(next, @blocks.size))
+      block = next
     } else if @blocks[block].first_outside(band, first, end) is some(found) {
-      return found
+      spec stop += found - first
+      prove @ranges()[stop] == @blocks[block].ranges[found]
+      proof flat.run_is_in_band(@ranges(), @size, band, index, stop, end)
+      proof flat.range_has_its_window(@ranges(), @size, stop)
+      return @blocks[block].ranges[found].start
     } else {
       block += 1
     }
 
     first = 0
+    spec stop = index_of(@blocks, Position { block, index: first })
   }
 
+  proof if block < @blocks.size { block_in_list(@blocks, block) }
+  prove end <= end_in(@ranges(), @size, stop - 1)
+  proof flat.run_is_in_band(@ranges(), @size, band, index, stop, end)
   end
 }
 
-// Returns the start of the first range from index `first` on whose window isn't in the band, if
-// that's before `end`.
+// Returns the index of the first range from `first` on whose window isn't in the band, if it starts
+// before `end`.
 fn Block.first_outside(self, band: Band, first: Size, end: Size) -> Size? {
+  proved require @is_sound()
+  claim every i in first..(result else @ranges.size) {
+    i < @ranges.size
+      and (band.holds(@ranges[i].window) or any j in first..i + 1 { @ranges[j].start >= end })
+  }
+
+  claim if result is some(i) {
+    first <= i < @ranges.size and @ranges[i].start < end and not band.holds(@ranges[i].window)
+  }
+
   if band.covers(@band) { return none }
   for index in first..@ranges.size {
     range = @ranges[index]
     if range.start >= end { return none }
-    if not band.holds(range.window) { return range.start }
+    if not band.holds(range.window) { return index }
   }
 
   none
 }
 
-// Narrows the bands of the blocks and groups that lie wholly between block `first` and address
-// `end`.
-fn Shadow.sum_up(edit self, first: Size, end: Size) {
-  var block = first
+// Narrows the bands of the blocks and groups that lie wholly between a position and address `end`.
+fn Shadow.sum_up(edit self, from: Position, end: Size) {
+  proved require @is_sound() and has(@blocks, from)
+  claim @is_sound() and @size == old @size and @ranges() == (old self).ranges()
+  claim has(@blocks, from) and index_of(@blocks, from) == index_of(old @blocks, from)
+
+  var block = from.block + 1
   while @starts_by(block + 1, end) {
+    decreases @blocks.size - block
+    invariant @differs_only_in_bands(old self)
+
     if block % group_size == 0 and @starts_by(block + group_size, end) {
       @sum_up_group(block / group_size)
       block += group_size
@@ -211,6 +255,9 @@ fn Shadow.sum_up(edit self, first: Size, end: Size) {
       block += 1
     }
   }
+
+  proof same_ranges_below(old @blocks, @blocks, from.block)
+  proof same_ranges_below(old @blocks, @blocks, @blocks.size)
 }
 
 fn Shadow.starts_by(self, block: Size, address: Size) -> Bool {
@@ -218,10 +265,17 @@ fn Shadow.starts_by(self, block: Size, address: Size) -> Bool {
 }
 
 fn Shadow.sum_up_group(edit self, group: Size) {
+  proved require are_sound(@blocks) and are_grouped(@blocks, @group_bands)
+  proved require (group + 1) * group_size <= @blocks.size
+  claim @differs_only_in_bands(old self)
+
   @group_bands.grow_to(group + 1, any_window)
   if @group_bands[group] != any_window { return }
   var band = no_window
   for block in group * group_size..(group + 1) * group_size {
+    invariant @differs_only_in_bands(old self)
+    invariant every i in group * group_size..block { band.covers(@blocks[i].band) }
+
     @blocks[block].sum_up()
     band = band.joined(@blocks[block].band)
   }
@@ -232,6 +286,7 @@ fn Shadow.sum_up_group(edit self, group: Size) {
 fn Block.sum_up(edit self) {
   proved require @is_sound()
   claim @is_sound() and @ranges == old @ranges and @start == old @start
+  claim (old @band).covers(@band)
 
   if @band != any_window { return }
   var band = no_window
@@ -280,7 +335,7 @@ pub inline fn Shadow.update(
     position = @find(at, near: @recent)
     @recent = position
     piece = @piece_at(position, at, end)
-    if at == start and piece.end < end { @sum_up(position.block + 1, end) }
+    if at == start and piece.end < end { @sum_up(position, end) }
     is_kept = kept.holds(piece.window)
     until = if is_kept and piece.end < end { @run_end(kept, position, end) } else { piece.end }
     visit(Bounds { start: at, end: until }, is_kept)
@@ -298,6 +353,7 @@ fn Shadow.piece_at(self, position: Position, at: Size, end: Size) -> Piece {
   proved require @is_sound() and @holds(position, at) and at < end
   claim result.start == at
     and result.end == min(end_in(@ranges(), @size, index_of(@blocks, position)), end)
+  claim result.window == @ranges()[index_of(@blocks, position)].window
   claim at < result.end and @has_piece(result) and @window_at(at) == result.window
   claim result.end == min(end, @size) or @window_at(result.end) != result.window
 
@@ -399,7 +455,8 @@ fn Shadow.overwrite(edit self, position: Position, piece: Piece) {
   spec index = index_of(old @blocks, position)
   proved require are_sound(@blocks) and has(@blocks, position)
   proved require is_part_of(piece, @ranges(), @size, index)
-  claim are_sound(@blocks) and @size == old @size
+  proved require are_grouped(@blocks, @group_bands)
+  claim are_sound(@blocks) and are_grouped(@blocks, @group_bands) and @size == old @size
   claim @ranges() == overwritten((old self).ranges(), @size, index, piece)
 
   spec before = @blocks
@@ -495,6 +552,7 @@ fn Shadow.rebalance(edit self, block: Size) {
     each.is_sound() or (i == block and each.ranges.size == 0)
   }
 
+  claim if are_grouped(old @blocks, old @group_bands) { are_grouped(@blocks, @group_bands) }
   claim are_sound(@blocks) and @ranges() == (old self).ranges() and @size == old @size
   claim block <= @blocks.size and @blocks[..block] == (old @blocks)[..block]
 

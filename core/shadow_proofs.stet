@@ -6,6 +6,25 @@ spec fn are_sound(blocks: [Block]) -> Bool {
   every block in blocks { block.is_sound() }
 }
 
+// Whether each group's band covers those of its blocks.
+spec fn are_grouped(blocks: [Block], bands: [Band]) -> Bool {
+  every i in 0..min(blocks.size, bands.size * group_size) {
+    bands[i / group_size].covers(blocks[i].band)
+  }
+}
+
+// Whether its blocks and bands are sound, and each block has the ranges that it had before.
+spec fn Shadow.differs_only_in_bands(self, before: Shadow) -> Bool {
+  are_sound(@blocks)
+    and are_grouped(@blocks, @group_bands)
+    and @size == before.size
+    and have_same_ranges(before.blocks, @blocks)
+}
+
+spec fn have_same_ranges(before: [Block], after: [Block]) -> Bool {
+  after.size == before.size and every i in 0..after.size { after[i].ranges == before[i].ranges }
+}
+
 spec fn has(blocks: [Block], position: Position) -> Bool {
   position.block < blocks.size and position.index < blocks[position.block].ranges.size
 }
@@ -79,5 +98,44 @@ proof fn neighbors(blocks: [Block], position: Position) {
     at > 0 and all[at - 1] == blocks[block - 1].ranges[blocks[block - 1].ranges.size - 1]
   } else {
     at == 0
+  }
+}
+
+proof fn same_ranges_below(before: [Block], after: [Block], block: Int) {
+  require have_same_ranges(before, after), 0 <= block <= after.size
+  claim flattened(after[..block]) == flattened(before[..block])
+
+  if block > 0 {
+    same_ranges_below(before, after, block - 1)
+    around_block(before, block - 1)
+    around_block(after, block - 1)
+  }
+}
+
+// Where a block's ranges are in the whole list.
+proof fn block_in_list(blocks: [Block], block: Int) {
+  require 0 <= block < blocks.size
+
+  spec first = flattened(blocks[..block]).size
+  spec stop = flattened(blocks[..block + 1]).size
+  claim stop == first + blocks[block].ranges.size and stop <= flattened(blocks).size
+  claim every i in first..stop { flattened(blocks)[i] == blocks[block].ranges[i - first] }
+
+  around_block(blocks, block)
+}
+
+// A band that covers those of the blocks from `low` up to `high` holds all of their windows.
+proof fn blocks_are_in_band(blocks: [Block], band: Band, low: Int, high: Int) {
+  require are_sound(blocks), 0 <= low <= high <= blocks.size
+  require every i in low..high { band.covers(blocks[i].band) }
+
+  spec first = flattened(blocks[..low]).size
+  spec stop = flattened(blocks[..high]).size
+  claim first <= stop <= flattened(blocks).size
+  claim every i in first..stop { band.holds(flattened(blocks)[i].window) }
+
+  if low < high {
+    blocks_are_in_band(blocks, band, low, high - 1)
+    block_in_list(blocks, high - 1)
   }
 }
