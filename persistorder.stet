@@ -87,6 +87,13 @@ pub type Checker {
     if @watch(number) is some(watch) { @can_watch(watch) }
   }
 
+  // A commit can leave out the guards that aren't suspects, since their data is durable.
+  claim every number: Int {
+    if @watch(number) is some(watch) {
+      @guards.is_suspect(number) or @shadow.has_closed(watch.data, @now)
+    }
+  }
+
   claim every bytes in @scratch { bytes.end <= @size() }
 
   claim every pub method {
@@ -610,15 +617,24 @@ internal spec fn Checker.verdict(
   }
 }
 
-// What becomes of a guard, if these bytes are written next.
-internal spec fn Checker.watch_after(self, number: Int, bytes: Bounds, is_clear: Bool) -> Watch? {
-  watch = try @watch(number)
-  if watch.is_set_by(bytes, is_clear) {
-    Watch { ..watch, state: :set }
-  } else if watch.flag.overlaps(bytes) {
-    Watch { ..watch, state: if @may_be_set(watch) { :clearing } else { :clear } }
+// Whether a guard is as it should be after these bytes were written. One whose flag is safely clear
+// may have been settled, even by a store to another guard's data.
+internal spec fn Checker.has_updated(
+  self,
+  before: Checker,
+  number: Int,
+  bytes: Bounds,
+  is_clear: Bool,
+) -> Bool {
+  was = before.watch(number) else return @watch(number) is none
+  if was.is_set_by(bytes, is_clear) {
+    @watch(number) == Watch { ..was, state: :set }
+  } else if was.flag.overlaps(bytes) {
+    @watch(number)
+      == Watch { ..was, state: if before.may_be_set(was) { :clearing } else { :clear } }
   } else {
-    watch
+    @watch(number) == was
+      or (not before.may_be_set(was) and @watch(number) == Watch { ..was, state: :clear })
   }
 }
 
@@ -682,9 +698,7 @@ internal spec fn Checker.has_written(self, before: Checker, bytes: Bounds, is_cl
     and @adds_labeled(before)
     and before.are_reports(@added_since(before), before.declared(), bytes, is_clear)
     and @declared() == before.declared()
-    and every number: Int {
-      @watch(number) == before.watch_after(number, bytes, is_clear)
-    }
+    and every number: Int { @has_updated(before, number, bytes, is_clear) }
 }
 
 // What a declaration does. If the flag may be set, it reports each byte of data that isn't durable.
@@ -724,7 +738,7 @@ inline fn Checker.write(edit self, bytes: Bounds, is_clear: Bool) {
   proved require bytes.end <= @size()
 
   proof if @guards.is_empty() {
-    untouched_guards_are_silent(self, [], 0, @declared(), bytes, is_clear)
+    other_guards_are_silent(self, [], 0, @declared(), bytes, is_clear)
   }
 
   if @guards.is_empty() { @record_store(bytes) } else { @write_guarded(bytes, is_clear) }
@@ -739,26 +753,27 @@ fn Checker.write_guarded(edit self, bytes: Bounds, is_clear: Bool) {
 
   // An overwrite goes by the state just before the store, and a commit by that just after.
   judges = @guards.write(bytes, is_clear, @shadow, @now)
-  spec touched = judges.map(judge => judge.number)
+  spec numbers = judges.map(judge => judge.number)
   risks = judges.map(judge => @risk(judge.watch))
+  prove every i, judge in judges {
+    was.watch(judge.number) is some(watch) and risks[i] == was.overwrite_cause(watch)
+  }
+
   @record_store(bytes)
   spec var done = 0
   for i, judge in judges {
     invariant @has_stored(was, bytes) and @adds_labeled(was) and @declared() == was.declared()
+    invariant every number: Int { @has_updated(was, number, bytes, is_clear) }
 
-    // The guards below `done` have judged the store, and the others are as they were.
-    invariant done == if i == 0 { 0 } else { touched[i - 1] + 1 }
+    // The guards below `done` have judged the store.
+    invariant done == if i == 0 { 0 } else { numbers[i - 1] + 1 }
     invariant was.are_reports(@added_since(was), done, bytes, is_clear)
-    invariant every other: Int {
-      @watch(other)
-        == if other < done { was.watch_after(other, bytes, is_clear) } else { was.watch(other) }
-    }
 
     spec before = self
     spec number = judge.number
-    prove touched.has(number) and done <= number
-    prove every other in done..number { not touched.has(other) }
-    proof untouched_guards_are_silent(was, @added_since(was), done, number, bytes, is_clear)
+    prove numbers.has(number) and done <= number
+    prove every other in done..number { not numbers.has(other) }
+    proof other_guards_are_silent(was, @added_since(was), done, number, bytes, is_clear)
     @judge_store(judge, bytes, is_clear, risks[i])
     proof is_own_report(was, before, self, number, bytes, is_clear)
     prove @added_since(was) == before.added_since(was) + @added_since(before)
@@ -773,11 +788,15 @@ fn Checker.write_guarded(edit self, bytes: Bounds, is_clear: Bool) {
     spec done = number + 1
   }
 
-  prove every other in done..was.declared() { not touched.has(other) }
-  proof untouched_guards_are_silent(was, @added_since(was), done, was.declared(), bytes, is_clear)
+  prove every other in done..was.declared() { not numbers.has(other) }
+  proof other_guards_are_silent(was, @added_since(was), done, was.declared(), bytes, is_clear)
 }
 
 inline fn Checker.record_store(edit self, bytes: Bounds) {
+  proved require every number: Int {
+    if @guards.has_data_in(number, bytes) { @guards.is_suspect(number) }
+  }
+
   @count_step()
   now = @now
   @shadow.update(bytes.start, bytes.end, unflushed, window => window.after_store(now), (_, _) => {})
@@ -834,7 +853,9 @@ fn Checker.risk(self, watch: Watch) -> Problem? {
 
 // Has one guard judge the store that was just recorded. `risk` is from before that store.
 fn Checker.judge_store(edit self, judge: Judge, bytes: Bounds, is_clear: Bool, risk: Problem?) {
-  proved require @watch(judge.number) is not none
+  proved require @watch(judge.number) is some(current)
+    and current.data == judge.watch.data
+    and current.flag == judge.watch.flag
   claim @has_judged(old self, judge.number, bytes, is_clear, risk)
 
   Judge { number, watch } = judge

@@ -1,4 +1,4 @@
-// Why judging just the guards that a store touches gives every guard's report, in order.
+// Why asking just a store's judges gives every guard's report, in order.
 
 part of persistorder
 
@@ -13,21 +13,10 @@ spec fn Checker.has_judged(
 ) -> Bool {
   watch = before.watch(number) else return false
   is_set = watch.is_set_by(bytes, is_clear)
-  state: FlagState = if is_set {
-    :set
-  } else if risk is none {
-    :clear
-  } else if watch.flag.overlaps(bytes) {
-    :clearing
-  } else {
-    watch.state
-  }
-
   @is_same_run(before)
     and @adds_findings(before, watch.flag.span())
     and @declared() == before.declared()
-    and @watch(number) == Watch { ..watch, state }
-    and (every other: Int { other == number or @watch(other) == before.watch(other) })
+    and (every other: Int { @watch(other) == before.watch(other) })
     and every address: Int {
       @reported(before, address)
         == if not watch.data.start <= address < watch.data.end {
@@ -50,7 +39,7 @@ proof fn is_own_report(
   bytes: Bounds,
   is_clear: Bool,
 ) {
-  require before.has_stored(was, bytes), before.watch(number) == was.watch(number)
+  require before.has_stored(was, bytes), before.has_updated(was, number, bytes, is_clear)
   require was.watch(number) is some(watch)
     and after.has_judged(before, number, bytes, is_clear, was.overwrite_cause(watch))
   claim was.is_report(after.added_since(before), number, bytes, is_clear)
@@ -64,14 +53,14 @@ proof fn one_more_report(
   bytes: Bounds,
   is_clear: Bool,
 ) {
-  require number >= 0, was.are_reports(earlier, number, bytes, is_clear)
+  require 0 <= number < was.declared(), was.are_reports(earlier, number, bytes, is_clear)
   require was.is_report(own, number, bytes, is_clear)
   claim was.are_reports(earlier + own, number + 1, bytes, is_clear)
 
   prove (earlier + own)[..earlier.size] == earlier and (earlier + own)[earlier.size..] == own
 }
 
-proof fn untouched_guards_are_silent(
+proof fn other_guards_are_silent(
   was: Checker,
   findings: [Finding],
   low: Int,
@@ -82,12 +71,13 @@ proof fn untouched_guards_are_silent(
   decreases high - low
   require 0 <= low <= high, was.are_reports(findings, low, bytes, is_clear)
   require every number in low..high {
-    not (was.watch(number) is some(watch) and watch.data.overlaps(bytes))
+    not was.guards.has_data_in(number, bytes)
+      and not was.guards.judges_commit(number, bytes, is_clear)
   }
 
   claim was.are_reports(findings, high, bytes, is_clear)
 
   if low < high {
-    untouched_guards_are_silent(was, findings, low, high - 1, bytes, is_clear)
+    other_guards_are_silent(was, findings, low, high - 1, bytes, is_clear)
   }
 }

@@ -69,12 +69,14 @@ proof fn guard_follows_write(
   require 0 <= at < run.size, is_write(machine, run[at], bytes, is_clear)
   require has_followed(before, machine, run, at), has_followed(after, machine, run, at + 1)
   require has_followed_guard(before, machine, run, at, number)
-  require after.watch(number) == before.watch_after(number, bytes, is_clear)
+  require after.has_updated(before, number, bytes, is_clear)
   claim has_followed_guard(after, machine, run, at + 1, number)
 
   if before.watch(number) is some(was) and after.watch(number) is some(watch) {
     sets_agree(machine, run[at], bytes, is_clear, was)
     may_be_set_agrees(before, machine, run, at, was)
+    may_be_set_agrees(after, machine, run, at + 1, watch)
+    rules.what_a_call_unsettles(machine, run, at)
 
     // Only a store to a flag can unsettle it, which is why it's enough to look at it just before
     // one.

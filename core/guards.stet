@@ -25,6 +25,26 @@ pub fn Watch.is_set_by(self, bytes: Bounds, is_clear: Bool) -> Bool {
   sets_flag(@flag, bytes, is_clear)
 }
 
+// The guard once it has looked at its flag in this memory. That changes nothing that it reports.
+pub spec fn Watch.settled(self, memory: Shadow, now: Epoch) -> Watch {
+  if memory.has_closed(@flag, now) {
+    Watch { ..self, state: @state.after(:found_durable) }
+  } else {
+    self
+  }
+}
+
+// The guard after a write to this memory.
+pub spec fn Watch.after(self, bytes: Bounds, is_clear: Bool, memory: Shadow, now: Epoch) -> Watch {
+  if @is_set_by(bytes, is_clear) {
+    Watch { ..self, state: :set }
+  } else if @flag.overlaps(bytes) {
+    Watch { ..self, state: @settled(memory, now).state.after(:clear) }
+  } else {
+    self
+  }
+}
+
 // A guard that has to judge a write, as it was just before that.
 pub data Judge { number: Int, watch: Watch }
 
@@ -53,6 +73,9 @@ pub type Guards {
   claim every id, flag in @flags { 0 <= id < @declared and flag.history.is_within(@declared) }
   claim every bytes, id in @flag_ids { @flags.get(id) is some(flag) and flag.bytes == bytes }
 
+  // A flag's id isn't the number of another flag's guard.
+  claim every number, guard in @standing { guard.flag_id == number or not @flags.has(number) }
+
   // A flag is kept just as long as it has a guard.
   claim every id, flag in @flags {
     0 < flag.guard_count == @standing.count((_, guard) => guard.flag_id == id)
@@ -74,17 +97,54 @@ pub type Guards {
 // This is none unless the guard is standing.
 pub spec fn Guards.watch(self, number: Int) -> Watch? {
   Declaration { data, flag_id, was_set } = try @standing.get(number)
-  flag = @flags[flag_id]
+  flag = try @flags.get(flag_id)
   Watch { data, flag: flag.bytes, state: flag.history.state(number, was_set) }
 }
 
 pub spec fn Guards.is_suspect(self, number: Int) -> Bool {
   @standing.get(number) is some(guard)
-    and (guard.flag_id == number or @flags[guard.flag_id].suspects.has(number))
+    and @flags.get(guard.flag_id) is some(flag)
+    and (guard.flag_id == number or flag.suspects.has(number))
 }
 
 pub spec fn Guards.has(self, guard: Guard) -> Bool {
   @watch(guard.number) is some(watch) and watch.guard(guard.number) == guard
+}
+
+pub spec fn Guards.are_inside(self, memory: Shadow) -> Bool {
+  every number: Int {
+    if @watch(number) is some(watch) { watch.flag.end <= memory.size }
+  }
+}
+
+// Whether the guard is standing, and is this one but for being settled.
+pub spec fn Guards.is_like(self, number: Int, watch: Watch, memory: Shadow, now: Epoch) -> Bool {
+  @watch(number) is some(was) and (watch == was or watch == was.settled(memory, now))
+}
+
+spec fn Guards.is_settled_from(self, before: Guards, memory: Shadow, now: Epoch) -> Bool {
+  every number: Int {
+    if @watch(number) is some(watch) {
+      before.is_like(number, watch, memory, now)
+    } else {
+      before.watch(number) is none
+    }
+  }
+}
+
+pub spec fn Guards.has_data_in(self, number: Int, bytes: Bounds) -> Bool {
+  @watch(number) is some(watch) and watch.data.overlaps(bytes)
+}
+
+pub spec fn Guards.judges_commit(self, number: Int, bytes: Bounds, is_clear: Bool) -> Bool {
+  @is_suspect(number) and @watch(number) is some(watch) and watch.is_set_by(bytes, is_clear)
+}
+
+// Whether these are just the flags that have any of the bytes, each once.
+spec fn Guards.are_flags_in(self, ids: [Int], bytes: Bounds) -> Bool {
+  is_increasing(ids) and every id: Int {
+    ids.has(id) == (@flags.get(id) is some(flag) and flag.bytes.overlaps(bytes))
+  }
 }
 
 pub fn Guards.new() -> Guards {
@@ -113,42 +173,128 @@ pub fn Guards.write(
   memory: Shadow,
   now: Epoch,
 ) -> List<Judge> {
+  proved require memory.is_sound() and @are_inside(memory) and bytes.end <= memory.size
+  claim @declared == old @declared
+  claim every number: Int {
+    if (old self).watch(number) is some(was) {
+      @watch(number) == was.after(bytes, is_clear, memory, now)
+        or @watch(number) == was.settled(memory, now).after(bytes, is_clear, memory, now)
+    } else {
+      @watch(number) is none
+    }
+  }
+
+  claim every number: Int {
+    @is_suspect(number) == ((old self).is_suspect(number) or (old self).has_data_in(number, bytes))
+  }
+
+  claim is_increasing(result.map(judge => judge.number))
+  claim every judge in result { (old self).is_like(judge.number, judge.watch, memory, now) }
+  claim every number: Int {
+    result.map(judge => judge.number).has(number)
+      == ((old self).has_data_in(number, bytes)
+        or (old self).judges_commit(number, bytes, is_clear))
+  }
+
   var numbers = @write_data(bytes, memory, now)
-  ids = @flag_index.owners_touching(bytes)
+  ids = @flags_in(bytes)
   @add_suspects(edit numbers, ids, bytes, is_clear)
   sort_distinct(edit numbers)
   judges = numbers.map(number => Judge { number, watch: @get(number) })
+  prove judges.map(judge => judge.number) == numbers
   @write_flags(ids, bytes, is_clear, memory, now)
   judges
 }
 
 // Makes a suspect of each guard whose data has any of these bytes, and returns their numbers.
 fn Guards.write_data(edit self, bytes: Bounds, memory: Shadow, now: Epoch) -> List<Int> {
-  numbers = @data_index.owners_touching(bytes)
-  for number in numbers {
-    guard = @standing[number]
-    edit flag = @flags[guard.flag_id]
-    if number != guard.flag_id { flag.suspects.add(number) }
+  proved require memory.is_sound() and @are_inside(memory)
+  claim @declared == old @declared and @is_settled_from(old self, memory, now)
+  claim every number: Int { result.has(number) == (old self).has_data_in(number, bytes) }
+  claim every number: Int {
+    @is_suspect(number) == ((old self).is_suspect(number) or result.has(number))
+  }
 
-    // This saves the next store to the data from reading the flag.
-    if flag.history.state(number, guard.was_set) == :clearing
-        and memory.are_durable(flag.bytes, now) {
-      flag.history.record(:found_durable, @declared)
+  prove every number: Int {
+    @data_index.is_touched(number, bytes) == @has_data_in(number, bytes)
+  } by {
+    if @standing.get(number) is some(guard) { tiles_cover(guard.data, number, bytes) }
+  }
+
+  numbers = @data_index.owners_touching(bytes)
+  for _i, number in numbers {
+    invariant @declared == old @declared and @is_settled_from(old self, memory, now)
+    invariant every other: Int {
+      @is_suspect(other) == ((old self).is_suspect(other) or numbers[.._i].has(other))
     }
+
+    @suspect(number, memory, now)
   }
 
   numbers
 }
 
+fn Guards.suspect(edit self, number: Int, memory: Shadow, now: Epoch) {
+  proved require memory.is_sound()
+    and @watch(number) is some(watch)
+    and watch.flag.end <= memory.size
+  claim @declared == old @declared and @is_settled_from(old self, memory, now)
+  claim every other: Int {
+    @is_suspect(other) == ((old self).is_suspect(other) or other == number)
+  }
+
+  guard = @standing[number]
+  edit flag = @flags[guard.flag_id]
+  if number != guard.flag_id { flag.suspects.add(number) }
+
+  // This saves the next store to the data from reading the flag.
+  if flag.history.state(number, guard.was_set) == :clearing
+      and memory.are_durable(flag.bytes, now) {
+    flag.history.record(:found_durable, @declared)
+  }
+}
+
+fn Guards.flags_in(self, bytes: Bounds) -> List<Int> {
+  claim @are_flags_in(result, bytes)
+
+  prove every id: Int {
+    @flag_index.is_touched(id, bytes)
+      == (@flags.get(id) is some(flag) and flag.bytes.overlaps(bytes))
+  } by {
+    if @flags.get(id) is some(flag) { tiles_cover(flag.bytes, id, bytes) }
+  }
+
+  @flag_index.owners_touching(bytes)
+}
+
 // Adds the suspects of each of these flags that the write sets.
 fn Guards.add_suspects(self, edit numbers: List<Int>, ids: [Int], bytes: Bounds, is_clear: Bool) {
-  for id in ids {
-    flag = @flags[id]
-    if sets_flag(flag.bytes, bytes, is_clear) {
-      if @standing.has(id) { numbers.push(id) }
-      for number in flag.suspects { numbers.push(number) }
-    }
+  proved require @are_flags_in(ids, bytes)
+  claim every number: Int {
+    numbers.has(number) == ((old numbers).has(number) or @judges_commit(number, bytes, is_clear))
   }
+
+  for _i, id in ids {
+    invariant every number: Int {
+      is_done = @standing.get(number) is some(guard) and ids[.._i].has(guard.flag_id)
+      numbers.has(number)
+        == ((old numbers).has(number) or (is_done and @judges_commit(number, bytes, is_clear)))
+    }
+
+    prove ids[.._i + 1] == ids[.._i] + [id] and ids.has(id)
+    if sets_flag(@flags[id].bytes, bytes, is_clear) { @add_suspects_of(id, edit numbers) }
+  }
+}
+
+fn Guards.add_suspects_of(self, id: Int, edit numbers: List<Int>) {
+  proved require @flags.has(id)
+  claim every number: Int {
+    is_own = @standing.get(number) is some(guard) and guard.flag_id == id
+    numbers.has(number) == ((old numbers).has(number) or (is_own and @is_suspect(number)))
+  }
+
+  if @standing.has(id) { numbers.push(id) }
+  for number in @flags[id].suspects { numbers.push(number) }
 }
 
 fn Guards.write_flags(
@@ -159,19 +305,66 @@ fn Guards.write_flags(
   memory: Shadow,
   now: Epoch,
 ) {
-  for id in ids {
-    edit flag = @flags[id]
-    if sets_flag(flag.bytes, bytes, is_clear) {
-      flag.history.record(:set, @declared)
-    } else {
-      if memory.are_durable(flag.bytes, now) { flag.history.record(:found_durable, @declared) }
-      flag.history.record(:clear, @declared)
+  proved require memory.is_sound() and bytes.end <= memory.size and @are_flags_in(ids, bytes)
+  claim @declared == old @declared
+  claim every number: Int { @is_suspect(number) == (old self).is_suspect(number) }
+  claim every number: Int {
+    @watch(number) == (old self).watch(number).map(was => was.after(bytes, is_clear, memory, now))
+  }
+
+  for _i, id in ids {
+    invariant @declared == old @declared and identical(@standing, old @standing)
+    invariant every other: Int { @flags.get(other)?.bytes == (old @flags).get(other)?.bytes }
+    invariant every number: Int { @is_suspect(number) == (old self).is_suspect(number) }
+    invariant every number: Int {
+      is_done = @standing.get(number) is some(guard) and ids[.._i].has(guard.flag_id)
+      @watch(number) == (old self).watch(number)
+        .map(was => if is_done { was.after(bytes, is_clear, memory, now) } else { was })
     }
+
+    prove not ids[.._i].has(id)
+    @write_flag(id, bytes, is_clear, memory, now)
+  }
+}
+
+fn Guards.write_flag(
+  edit self,
+  id: Int,
+  bytes: Bounds,
+  is_clear: Bool,
+  memory: Shadow,
+  now: Epoch,
+) {
+  proved require memory.is_sound() and bytes.end <= memory.size
+  proved require @flags.get(id) is some(written) and written.bytes.overlaps(bytes)
+  claim @declared == old @declared and identical(@standing, old @standing)
+  claim every other: Int { @flags.get(other)?.bytes == (old @flags).get(other)?.bytes }
+  claim every number: Int { @is_suspect(number) == (old self).is_suspect(number) }
+  claim every number: Int {
+    is_own = @standing.get(number) is some(guard) and guard.flag_id == id
+    @watch(number) == (old self).watch(number)
+      .map(was => if is_own { was.after(bytes, is_clear, memory, now) } else { was })
+  }
+
+  edit flag = @flags[id]
+  if sets_flag(flag.bytes, bytes, is_clear) {
+    flag.history.record(:set, @declared)
+  } else {
+    if memory.are_durable(flag.bytes, now) { flag.history.record(:found_durable, @declared) }
+    flag.history.record(:clear, @declared)
   }
 }
 
 // Records that a guard's data has been found durable.
 pub fn Guards.acquit(edit self, number: Int) {
+  proved require @watch(number) is not none
+  claim @declared == old @declared
+  claim @is_suspect(number) == @flags.has(number)
+  claim every other: Int { @watch(other) == (old self).watch(other) }
+  claim every other: Int {
+    other == number or @is_suspect(other) == (old self).is_suspect(other)
+  }
+
   id = @standing[number].flag_id
   if id != number { @flags[id].suspects.swap_remove(number) }
 }
@@ -183,6 +376,10 @@ pub fn Guards.add(edit self, watch: Watch) -> Guard {
   claim @has(result) and @watch(result.number) == watch
   claim every other: Int {
     other == result.number or @watch(other) == (old self).watch(other)
+  }
+
+  claim every other: Int {
+    @is_suspect(other) == ((old self).is_suspect(other) or other == result.number)
   }
 
   number = take_number(edit @declared)
@@ -208,6 +405,10 @@ pub fn Guards.remove(edit self, guard: Guard) -> Bool {
   claim if result { @watch(guard.number) is none } else { identical(self, old self) }
   claim every other: Int {
     other == guard.number or @watch(other) == (old self).watch(other)
+  }
+
+  claim every other: Int {
+    other == guard.number or @is_suspect(other) == (old self).is_suspect(other)
   }
 
   id = @standing.get(guard.number)?.flag_id else return false

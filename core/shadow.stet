@@ -297,9 +297,9 @@ fn Block.sum_up(edit self) {
   @band = band
 }
 
-// Gives each address from `start` up to `end` the window that `change` returns for its old one.
-// That has to leave the windows in the band `kept` as they are, so a run of those costs just one
-// search. It visits each such run and each other piece in order, and says whether it's kept.
+// Gives each address from `start` up to `end` the window that `change` returns for its old one,
+// unless that's in the band `kept`. A run of kept windows costs just one search. It visits each
+// such run and each other piece first, in order, and says whether it's kept.
 pub inline fn Shadow.update(
   edit self,
   start: Size,
@@ -310,26 +310,19 @@ pub inline fn Shadow.update(
 ) {
   require start <= end <= @size
   proved require @is_sound()
-  proved require every window: Window { not kept.holds(window) or change(window) == window }
   claim @is_sound() and @size == old @size
   claim every address in 0..@size {
+    was = (old self).window_at(address)
     @window_at(address)
-      == if start <= address < end {
-        change((old self).window_at(address))
-      } else {
-        (old self).window_at(address)
-      }
+      == if start <= address < end and not kept.holds(was) { change(was) } else { was }
   }
 
   var at = start
   while at < end {
     invariant every address in 0..@size {
+      was = (old self).window_at(address)
       @window_at(address)
-        == if start <= address < at {
-          change((old self).window_at(address))
-        } else {
-          (old self).window_at(address)
-        }
+        == if start <= address < at and not kept.holds(was) { change(was) } else { was }
     }
 
     position = @find(at, near: @recent)

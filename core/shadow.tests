@@ -41,10 +41,6 @@ fn visits(windows: [Window], start: Size, end: Size, kept: Band) -> List<(Bounds
   expected
 }
 
-fn stepped(was: Window, step: Size, kept: Band) -> Window {
-  if kept.holds(was) { was } else { window((was.opens + step) % 3) }
-}
-
 fn expect_sound_blocks(shadow: Shadow) {
   for i, block in shadow.blocks {
     expect block.start == block.ranges[0].start and block.ranges.size <= shadow.block_limit
@@ -113,12 +109,14 @@ test "it agrees with a list that has a window for each address" (seed: u32) {
       start,
       end,
       kept,
-      was => stepped(was, step, kept),
+      was => window((was.opens + step) % 3),
       (bytes, is_kept) => { visited.push((bytes, is_kept)) },
     )
 
     expect visited == visits(plain, start, end, kept)
-    for at in start..end { plain[at] = stepped(plain[at], step, kept) }
+    for at in start..end {
+      if not kept.holds(plain[at]) { plain[at] = window((plain[at].opens + step) % 3) }
+    }
 
     expect shadow.pieces(0, size) == runs(plain, 0, size)
     expect shadow.pieces(start, end) == runs(plain, start, end)
