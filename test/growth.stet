@@ -19,7 +19,7 @@ fn Habit.write(self, edit checker: Checker, bytes: Span) {
   @follow(edit checker, bytes)
 }
 
-type Judge = order_check | durability_check | wide_guard
+type Judge = order_check | durability_check | question | wide_guard
 
 // Each commit is judged with all the entries before it. The middle one is always persisted.
 fn judged_journal(commits: Int, entries: Habit, counting: Habit, judge: Judge, grows_down: Bool) {
@@ -34,6 +34,7 @@ fn judged_journal(commits: Int, entries: Habit, counting: Habit, judge: Judge, g
     match judge {
       :order_check => checker.check_order(so_far, counter)
       :durability_check => checker.check_durable(so_far)
+      :question => _ = checker.is_durable(so_far)
       :wide_guard => {}
     }
   }
