@@ -793,6 +793,7 @@ fn Checker.write_guarded(edit self, bytes: Bounds, is_clear: Bool) {
 }
 
 inline fn Checker.record_store(edit self, bytes: Bounds) {
+  proved require bytes.end <= @size()
   proved require every number: Int {
     if @guards.has_data_in(number, bytes) { @guards.is_suspect(number) }
   }

@@ -396,6 +396,8 @@ fn Shadow.after(self, position: Position) -> Position? {
 }
 
 fn Shadow.before(self, position: Position) -> Position? {
+  proved require are_sound(@blocks) and has(@blocks, position)
+
   Position { block, index } = position
   if index > 0 { return Position { block, index: index - 1 } }
   if block == 0 { return none }
@@ -500,6 +502,8 @@ fn Shadow.overwrite(edit self, position: Position, piece: Piece) {
 }
 
 fn Shadow.reset_band(edit self, block: Size) {
+  proved require block < @blocks.size
+
   @blocks[block].band = any_window
   if edit @group_bands.get(block / group_size) is some(band) { band = any_window }
 }
@@ -571,7 +575,12 @@ fn Shadow.rebalance(edit self, block: Size) {
     spec whole = @blocks
     ranges = @blocks[block].ranges.split_off(count / 2)
     @blocks[block].ranges.shrink_to_fit()  // As a journal grows, this half won't be filled again.
-    @blocks.insert(block + 1, Block { start: ranges[0].start, ranges })
+    var upper = Block { start: ranges[0].start, ranges }
+
+    // `are_durable` only reads, so it can't sum up the blocks that a journal leaves behind.
+    @blocks[block].sum_up()
+    upper.sum_up()
+    @blocks.insert(block + 1, upper)
     proof joining_keeps_the_ranges(@blocks, whole, block)
   }
 }

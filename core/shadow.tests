@@ -81,6 +81,7 @@ test "thousands of ranges collapse into one block when they're overwritten" {
 test "a wide check sums up the blocks inside it, and a later one goes by their bands" {
   var shadow = Shadow.new(1000)
   for at in 0..1000 by 2 { shadow.set(at, at + 1, window(1)) }
+  for block in 0..shadow.blocks.size { shadow.reset_band(block) }
   expect shadow.faults(0, 1000, deadline: 2, now: 2).is_empty()
   inner = shadow.blocks[1..shadow.blocks.size - 1]
   expect inner.size > 1 and inner.all(block => block.band == Band { earliest: 0, latest: 2 })
