@@ -212,7 +212,6 @@ pub fn Checker.flush(edit self, bytes: Span) fails Misuse {
         proof lines_up_to(was, gaps, lines, gap_start, piece, needed)
         add_gap(edit gaps, gap_start, needed.start)
         gap_start = needed.end
-        prove are_runs(gaps, 0, gap_start)
         prove was.has_gaps(gaps, lines, gap_start, piece.end)
       } else {
         // A piece that needs no flush leaves the gaps as they are.

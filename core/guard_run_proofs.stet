@@ -75,7 +75,6 @@ proof fn guard_follows_write(
   if before.watch(number) is some(was) and after.watch(number) is some(watch) {
     sets_agree(machine, run[at], bytes, is_clear, was)
     may_be_set_agrees(before, machine, run, at, was)
-    may_be_set_agrees(after, machine, run, at + 1, watch)
     rules.what_a_call_unsettles(machine, run, at)
 
     // Only a store to a flag can unsettle it, which is why it's enough to look at it just before

@@ -281,7 +281,6 @@ fn Guards.add_suspects(self, edit numbers: List<Int>, ids: [Int], bytes: Bounds,
         == ((old numbers).has(number) or (is_done and @judges_commit(number, bytes, is_clear)))
     }
 
-    prove ids[.._i + 1] == ids[.._i] + [id] and ids.has(id)
     if sets_flag(@flags[id].bytes, bytes, is_clear) { @add_suspects_of(id, edit numbers) }
   }
 }
@@ -313,9 +312,7 @@ fn Guards.write_flags(
   }
 
   for _i, id in ids {
-    invariant @declared == old @declared and identical(@standing, old @standing)
     invariant every other: Int { @flags.get(other)?.bytes == (old @flags).get(other)?.bytes }
-    invariant every number: Int { @is_suspect(number) == (old self).is_suspect(number) }
     invariant every number: Int {
       is_done = @standing.get(number) is some(guard) and ids[.._i].has(guard.flag_id)
       @watch(number) == (old self).watch(number)
@@ -355,7 +352,7 @@ fn Guards.write_flag(
   }
 }
 
-// Records that a guard's data has been found durable.
+// Records that a guard's data has been found durable. A flag's first guard stays a suspect.
 pub fn Guards.acquit(edit self, number: Int) {
   proved require @watch(number) is not none
   claim @declared == old @declared

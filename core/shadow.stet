@@ -183,6 +183,7 @@ fn Shadow.run_end(self, band: Band, from: Position, end: Size) -> Size {
   var block = from.block, first = from.index + 1
   spec var stop = index + 1
   while block < @blocks.size and @blocks[block].start < end {
+    // In the whole list, the run has reached index `stop`.
     invariant stop == index_of(@blocks, Position { block, index: first })
     invariant first == 0 or (block < @blocks.size and first <= @blocks[block].ranges.size)
     invariant flat.is_run(@ranges(), band, index, stop, end)
@@ -245,6 +246,8 @@ fn Shadow.sum_up(edit self, from: Position, end: Size) {
   var block = from.block + 1
   while @starts_by(block + 1, end) {
     decreases @blocks.size - block
+
+    // No range moves, so the caller's position stays good.
     invariant @differs_only_in_bands(old self)
 
     if block % group_size == 0 and @starts_by(block + group_size, end) {
@@ -257,7 +260,6 @@ fn Shadow.sum_up(edit self, from: Position, end: Size) {
   }
 
   proof same_ranges_below(old @blocks, @blocks, from.block)
-  proof same_ranges_below(old @blocks, @blocks, @blocks.size)
 }
 
 fn Shadow.starts_by(self, block: Size, address: Size) -> Bool {
@@ -273,7 +275,6 @@ fn Shadow.sum_up_group(edit self, group: Size) {
   if @group_bands[group] != any_window { return }
   var band = no_window
   for block in group * group_size..(group + 1) * group_size {
-    invariant @differs_only_in_bands(old self)
     invariant every i in group * group_size..block { band.covers(@blocks[i].band) }
 
     @blocks[block].sum_up()

@@ -105,11 +105,7 @@ proof fn same_ranges_below(before: [Block], after: [Block], block: Int) {
   require have_same_ranges(before, after), 0 <= block <= after.size
   claim flattened(after[..block]) == flattened(before[..block])
 
-  if block > 0 {
-    same_ranges_below(before, after, block - 1)
-    around_block(before, block - 1)
-    around_block(after, block - 1)
-  }
+  if block > 0 { same_ranges_below(before, after, block - 1) }
 }
 
 // Where a block's ranges are in the whole list.
@@ -120,8 +116,6 @@ proof fn block_in_list(blocks: [Block], block: Int) {
   spec stop = flattened(blocks[..block + 1]).size
   claim stop == first + blocks[block].ranges.size and stop <= flattened(blocks).size
   claim every i in first..stop { flattened(blocks)[i] == blocks[block].ranges[i - first] }
-
-  around_block(blocks, block)
 }
 
 // A band that covers those of the blocks from `low` up to `high` holds all of their windows.
@@ -134,8 +128,5 @@ proof fn blocks_are_in_band(blocks: [Block], band: Band, low: Int, high: Int) {
   claim first <= stop <= flattened(blocks).size
   claim every i in first..stop { band.holds(flattened(blocks)[i].window) }
 
-  if low < high {
-    blocks_are_in_band(blocks, band, low, high - 1)
-    block_in_list(blocks, high - 1)
-  }
+  if low < high { blocks_are_in_band(blocks, band, low, high - 1) }
 }
