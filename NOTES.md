@@ -14,6 +14,7 @@ None.
 9. Guards never change what's durable, the intervals, the range count, or what other checks and flushes report.
 10. Declaring scratch never changes what's reported of any other byte.
 11. Checks and guards judge scratch bytes like any others. Only the end of the run leaves them out.
+12. A program that imports the package can be proved and released, with no extra step or option.
 
 ## Other rules
 - A line can tear at any byte, so data needs its flush and fence even if it shares a line with its flag.

@@ -37,6 +37,8 @@ step 11: overwrite of 96 bytes at 0, before the clear of the flag at 128 is fenc
 
 The first entry was fine, but a power cut while the second is written could leave a torn entry under the old flag.
 
+Your project's first `stet prove` or `stet release` also proves the package's claims that it relies on, which takes about a minute.
+
 demo/main.stet tries five ways to commit to a cash machine's journal, and four ways to reuse a slot. To see it, run `stet build demo/main.stet -o tmp/demo && tmp/demo`.
 
 ## Guards
@@ -86,20 +88,30 @@ Both checks also return whether they passed. A call fails with a `Misuse` if a s
 | `overwrite_before_fence` | It had been cleared and flushed, but no fence had followed. |
 
 ## Speed
-Neighboring bytes with the same interval share one range of about 35 bytes, so a store's cost depends on how many ranges it meets and not on its size. A fence takes constant time. A store finds the guards that it touches without visiting any others, by one lookup for each power of two among the sizes of their spans. Scratch adds nothing to a store's cost: each different span is kept until `finish`, where it costs about as much as one store. test/large.stet gave these times on one core, where a commit is seven operations and a check, or with guards, nine operations:
+Neighboring bytes with the same interval share one range of about 35 bytes, so no call's cost depends on the size of its span.
+- A store or a flush pays for the ranges that it changes, and a check for the findings that it makes. They pass the other ranges in blocks, up to thousands at a time. A fence takes constant time.
+- A store visits the guards whose data it writes, and each flag that it touches, however many guards share that flag. A commit also visits the flag's first guard, and those whose data hasn't been found durable since it was last written.
+- Scratch adds nothing to a store's cost. Each different span is kept until `finish`, where it costs about as much as one store.
+
+test/large.stet and test/long_runs.stet gave these times on one core, where a commit is five to nine operations:
 
 | Workload | Ranges | Time |
 |-|-:|-:|
-| 5,000,000 commits to a ring of 1,024 slots | 2,048 | 0.7 s |
-| 5,000,000 commits to a growing journal | 10,000,000 | 0.8 s |
-| 1,000,000 commits to a ring of 100,000 guarded slots | 400,000 | 0.9 s |
-| 200,000 stores to as many scratch spans | 400,000 | 0.1 s |
-| 100,000 commits, each checked with all before it | 100,000 | 0.2 s |
-| 1,000,000 scattered stores, each flushed and fenced | 2,000,000 | 0.9 s |
+| 5,000,000 commits to a ring of 1,024 slots | 2,048 | 2.2 s |
+| 5,000,000 commits to a growing journal | 10,000,000 | 2.3 s |
+| 1,000,000 commits to a ring of 100,000 guarded slots | 400,000 | 2.8 s |
+| 50,000 commits, each with a new guard on the same counter | 50,000 | 0.1 s |
+| 200,000 stores to as many scratch spans | 400,000 | 0.2 s |
+| 2,000,000 commits, each wiping a buffer that was filled a word at a time | 8,197 | 1.5 s |
+| 100,000 commits, each checked with all before it | 100,000 | 0.1 s |
+| 200,000 such commits, whose entries or counter are never flushed | 200,000 | 0.3 s |
+| 1,000,000 scattered stores, each flushed and fenced | 2,000,000 | 2.0 s |
 
-The last two slow down as the ranges multiply: ten times as many checked commits took 7 s, and ten times as many scattered stores 30 s.
-
-Only the checks and a guard's commits skip data that's durable. `is_durable`, `intervals` and `flush` read every range in their span, so asking `is_durable` about the whole journal after each of 100,000 commits took 13 s, where `check_durable` took 0.2 s.
+Wide calls and scattered stores slow down gradually as the ranges multiply. These can still be slow if you do them at every commit:
+- `intervals` reads every range in its span, and `range_count` visits every block. `check_order` reads every range of its flag, and so does a guard whose clear isn't durable yet.
+- `is_durable` passes the blocks of a growing journal, but reads each block that has been rewritten since a check last covered it.
+- Flushing a buffer and storing it again with no fence between changes every range in it, and merges none.
+- A store to data that many guards share visits them all, even if their flags are clear.
 
 ## What's proved, and what's tested
 These are proved of a real `Checker`, for any size of memory and line, after any list of calls, including refused ones. proved.stet states them against core/machine.stet, which describes the machine one byte at a time, and core/guard_rules.stet, which follows one guard at a time.
@@ -130,8 +142,10 @@ Where the proofs stop:
 - For a guard, they take "may be set" as it's defined above. That a power cut can't leave a set flag over torn data while the guard is silent is only tested, and only for a flag of one byte.
 - They can't tell whether you told the checker of all that your firmware does, whether a flag really starts out as its guard declares, whether a clear really writes "not committed", or whether scratch is really rebuilt at power-up.
 
-Printed text and speed are only tested. No test limits the times above, but one requires a repeated check of durable memory to take at most a third as long as the first. Another requires a long journal to take at most five times as long for each entry as a short one. A third requires stores beside 100,000 guards to take at most 20 times as long as beside 100.
+Printed text, speed and releasing a program that imports the package are only tested. slow/importer.sh proves and releases two new projects, one of which is the example above. It takes about six minutes, so `stet test --scripts` leaves it out. **Run it after changing the code or its proofs,** since it can fail when the package's own proof passes.
+
+test/long_runs.stet allows each of its runs 15 s. test/growth.stet tries about 200 kinds of firmware, right and wrong, and requires each commit to take at most five times as long in a run that's 16 times as long. In test/large.stet, one test requires a repeated check of durable memory to take at most a third as long as the first. Another requires a long journal to take at most five times as long for each entry as a short one. A third requires stores beside 100,000 guards to take at most 20 times as long as beside 100.
 
 The tests also check the proved rules in two independent ways:
-- Random runs are compared with a plain version, which reads the whole history again for each byte. Some have over 500 ranges, and in others guards come and go, or scratch is declared.
+- Random runs are compared with a plain version, which reads the whole history again for each byte. Some have over 500 ranges, and in others guards come and go, many share a flag, or scratch is declared.
 - On a four-byte machine with two bytes of data and a one-byte flag, every program of up to seven one-byte stores, one-line flushes and fences is compared with all of its write-back timings. That's repeated with a guard and clears, up to the guard's first finding.
