@@ -1,8 +1,4 @@
-fn Checker.persist(edit self, bytes: Span) {
-  @store(bytes)
-  @flush(bytes)
-  @fence()
-}
+import ./tests/helpers { persist }
 
 fn Checker.problems(self) -> List<(Problem, Span)> {
   @findings.map(found => (found.problem, found.bytes))
@@ -64,7 +60,7 @@ test "stores and flushes between two fences merge into one range, in any order" 
 test "the largest memory can be written whole" {
   everything = Span(0, 1 << 56)
   var checker = Checker(1 << 56, each(1, 64, 1 << 56))
-  checker.persist(everything)
+  persist(edit checker, everything)
   expect checker.is_durable(everything) and checker.range_count() == 1
 }
 
@@ -113,7 +109,7 @@ test "a span outside memory is refused, and changes nothing" {
 
 test "a check names just the bytes that aren't durable, and says what each lacks" {
   var checker = Checker(4096)
-  checker.persist(Span(0, 256))
+  persist(edit checker, Span(0, 256))
   checker.store(Span(10, 10))
   checker.fence()
   checker.store(Span(20, 60))
@@ -221,7 +217,7 @@ test "an ordering the other way round requires a flag to be cleared before its s
 test "sharing a line doesn't put the data before the flag" {
   var checker = Checker(4096)
   checker.store(record)
-  checker.persist(Span(48, 1))
+  persist(edit checker, Span(48, 1))
   expect not checker.check_order(data: record, flag: Span(48, 1))
   expect "{checker.finish()}"
     == "step 4: late flush of 48 bytes at 0, so the flag at 48 may be durable first"
@@ -230,7 +226,7 @@ test "sharing a line doesn't put the data before the flag" {
 test "the data has to come before every byte of the flag" {
   var checker = Checker(4096)
   checker.store(Span(each(1024, 1031), 1))
-  checker.persist(record)
+  persist(edit checker, record)
   checker.store(Span(1025, 6))
   expect checker.check_order(data: record, flag: Span(1025, 6))
   expect not checker.check_order(data: record, flag: flag)
@@ -273,7 +269,7 @@ test "a wide flush is redundant for just the lines that had no store waiting" {
 
 test "flushing a line again is needed after a store to any byte of it" {
   var checker = Checker(4096)
-  checker.persist(record)
+  persist(edit checker, record)
   checker.store(Span(63, 1))
   checker.flush(record)
   expect checker.findings.is_empty()
@@ -311,7 +307,7 @@ test "a run that failed a check isn't safe, even if all is durable in the end" {
   checker.store(record)
   if each(true, false) { checker.flush(record) }
   expect not checker.check_durable(record)
-  checker.persist(record)
+  persist(edit checker, record)
   checker.flush(record)
   expect checker.is_durable(Span(0, 4096)) and not checker.finish().is_safe()
 }

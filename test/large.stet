@@ -2,6 +2,7 @@
 
 import persistorder { Checker, Span }
 import random
+import /tests/helpers { flush_and_fence, persist }
 
 const entry_size = 56
 const slot_size = 64
@@ -9,11 +10,8 @@ const slot_size = 64
 fn commit(edit checker: Checker, entry: Span, flag: Span) {
   checker.store(Span(entry.at, 24))
   checker.store(Span(entry.at + 24, entry.size - 24))
-  checker.flush(entry)
-  checker.fence()
-  checker.store(flag)
-  checker.flush(flag)
-  checker.fence()
+  flush_and_fence(edit checker, entry)
+  persist(edit checker, flag)
 }
 
 // Each entry has its own flag. The journal starts again when its slots run out.
@@ -48,9 +46,7 @@ fn scattered(stores: Int) -> Bool {
   for n in 0..stores {
     // The low half of the address keeps any two words from touching.
     word = Span((rng.below(1 << 28) << 28) + 16 * n + 8, 8)
-    checker.store(word)
-    checker.flush(word)
-    checker.fence()
+    persist(edit checker, word)
   }
 
   was_split = checker.range_count() == 2 * stores + 1 and checker.check_durable(memory)
@@ -68,11 +64,8 @@ fn guarded_ring(slots: Int, laps: Int) -> Bool {
     at = n % slots * 192
     (entry, flag) = (Span(at, 96), Span(at + 128, 1))
     checker.clear(flag)
-    persist(edit checker, flag)
-    for bytes in [entry, flag] {
-      checker.store(bytes)
-      persist(edit checker, bytes)
-    }
+    flush_and_fence(edit checker, flag)
+    for bytes in [entry, flag] { persist(edit checker, bytes) }
   }
 
   checker.finish().findings.is_empty()
@@ -101,11 +94,6 @@ fn nested_scratch(spans: Int) -> Bool {
 
   checker.store(Span(spans * slot_size, 1))
   checker.finish().findings.map(found => found.bytes) == [Span(spans * slot_size, 1)]
-}
-
-fn persist(edit checker: Checker, bytes: Span) {
-  checker.flush(bytes)
-  checker.fence()
 }
 
 // The guards share a flag, their data is nested, and the stores go to the one byte in between. That
@@ -153,8 +141,7 @@ fn expect_quick_recheck() {
   memory = Span(0, 1_000_000)
   var checker = Checker(memory.size)
   for at in 0..memory.size by 2 { checker.store(Span(at, 1)) }
-  checker.flush(memory)
-  checker.fence()
+  flush_and_fence(edit checker, memory)
 
   var first = 1h, again = 1h
   for _ in 0..20 {
@@ -174,9 +161,7 @@ fn time_downward_journal(entries: Int) -> Duration {
   var checker = Checker(memory.size)
   for n in reverse 0..entries {
     entry = Span(n * slot_size, slot_size)
-    checker.store(entry)
-    checker.flush(entry)
-    checker.fence()
+    persist(edit checker, entry)
   }
 
   checker.store(memory)

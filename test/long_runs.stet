@@ -1,6 +1,7 @@
 // Long runs whose findings are known exactly. Each should take under a second.
 
 import persistorder { Checker, Report, Span }
+import /tests/helpers { persist }
 
 const counter = Span(0, 8)
 
@@ -8,12 +9,6 @@ const counter = Span(0, 8)
 const time_limit = 15s
 
 fn entry(number: Int) -> Span { Span(64 * number, 64) }
-
-fn persist(edit checker: Checker, bytes: Span) {
-  checker.store(bytes)
-  checker.flush(bytes)
-  checker.fence()
-}
 
 data TooSlow { run: Text, commits_made: Int }
 data WrongResult { found: Text, expected: Text }

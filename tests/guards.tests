@@ -1,6 +1,7 @@
 // What guards report, as a user sees it.
 
 import persistorder { Checker, Problem, Report, Span }
+import ./helpers { flush_and_fence, persist }
 
 const entry = Span(0, 96)
 const flag = Span(128, 1)
@@ -11,16 +12,8 @@ fn guarded() -> Checker {
   checker
 }
 
-fn persist(edit checker: Checker, bytes: Span) {
-  checker.flush(bytes)
-  checker.fence()
-}
-
 fn good_commit(edit checker: Checker) {
-  for bytes in [entry, flag] {
-    checker.store(bytes)
-    persist(edit checker, bytes)
-  }
+  for bytes in [entry, flag] { persist(edit checker, bytes) }
 }
 
 fn found(checker: Checker) -> Text { checker.findings.map(finding => "{finding}").join("\n") }
@@ -30,10 +23,7 @@ test "a bad commit is reported, even if its flag is stored again" {
   checker.store(entry)
   checker.flush(entry)
   checker.mark("commit")
-  for _ in 0..2 {
-    checker.store(flag)
-    persist(edit checker, flag)
-  }
+  for _ in 0..2 { persist(edit checker, flag) }
 
   expect found(checker)
     == "step 3 (commit): missing fence of 96 bytes at 0, so the flag at 128 may be durable first"
@@ -75,7 +65,6 @@ test "a dropped guard judges no more, but what it found still makes the run unsa
   both = Span(0, 129)
   checker.store(both)
   checker.drop_guard(guard)
-  checker.store(both)
   persist(edit checker, both)
   report = checker.finish()
   expect report.findings.map(finding => finding.step) == [1] and not report.is_safe()
@@ -94,7 +83,7 @@ test "a slot may be reused once its clear is durable, even if it's cleared again
   var checker = guarded()
   good_commit(edit checker)
   checker.clear(flag)
-  persist(edit checker, flag)
+  flush_and_fence(edit checker, flag)
   checker.clear(flag)
   good_commit(edit checker)
   expect checker.findings.is_empty() and checker.finish().is_safe()
@@ -138,10 +127,9 @@ test "a second clear cancels the flush of the first" {
 test "a clear of both the data and the flag goes by the state just before it" {
   both = Span(0, 129)
   var checker = guarded()
-  checker.store(both)
   persist(edit checker, both)
   checker.clear(both)
-  persist(edit checker, both)
+  flush_and_fence(edit checker, both)
   checker.clear(both)
   expect found(checker) == """
     step 1: missing flush of 96 bytes at 0, so the flag at 128 may be durable first
@@ -193,7 +181,6 @@ test "a guard starts as it's declared, and refusals take no step" {
   expect checker.guard(entry, Span(95, 1)) fails :flag_overlaps_data(_)
   expect checker.guard(entry, Span(128, 0)) fails :empty_flag(_)
   expect checker.guard(entry, Span(4096, 1)) fails :outside_memory(_)
-  checker.store(entry)
   persist(edit checker, entry)
   checker.clear(flag)
   checker.flush(flag)

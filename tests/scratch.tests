@@ -1,16 +1,11 @@
 // What declaring scratch does, as a user sees it.
 
 import persistorder { Checker, Span }
+import ./helpers { persist }
 
 const entry = Span(0, 96)
 const flag = Span(128, 1)
 const word = Span(1024, 8)
-
-fn persist(edit checker: Checker, bytes: Span) {
-  checker.store(bytes)
-  checker.flush(bytes)
-  checker.fence()
-}
 
 // The verdict, and then each finding.
 fn outcome(take checker: Checker) -> Text {

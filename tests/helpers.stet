@@ -1,0 +1,15 @@
+// What the tests and the scripts in test/ share.
+
+import persistorder { Checker, Span }
+
+// Makes what has been stored to these bytes durable.
+pub fn flush_and_fence(edit checker: Checker, bytes: Span) {
+  checker.flush(bytes)
+  checker.fence()
+}
+
+// Stores the bytes, and makes them durable.
+pub fn persist(edit checker: Checker, bytes: Span) {
+  checker.store(bytes)
+  flush_and_fence(edit checker, bytes)
+}
