@@ -13,3 +13,9 @@ pub fn persist(edit checker: Checker, bytes: Span) {
   checker.store(bytes)
   flush_and_fence(edit checker, bytes)
 }
+
+// Finishes the run, and returns its verdict and then each finding.
+pub fn outcome(take checker: Checker) -> Text {
+  report = checker.finish()
+  "{if report.is_safe() { "safe" } else { "unsafe" }}\n{report}"
+}

@@ -1,17 +1,11 @@
 // What declaring scratch does, as a user sees it.
 
 import persistorder { Checker, Span }
-import ./helpers { persist }
+import ./helpers { outcome, persist }
 
 const entry = Span(0, 96)
 const flag = Span(128, 1)
 const word = Span(1024, 8)
-
-// The verdict, and then each finding.
-fn outcome(take checker: Checker) -> Text {
-  report = checker.finish()
-  "{if report.is_safe() { "safe" } else { "unsafe" }}\n{report}"
-}
 
 test "a good commit is safe beside scratch that lacks a flush or a fence" {
   var checker = Checker(4096)
