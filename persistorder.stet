@@ -7,6 +7,7 @@
 
 pub module
 
+part core/checks, core/judging
 part core/claim_terms, core/flush_proofs, core/guard_proofs
 
 import sorted
@@ -453,182 +454,6 @@ fn Checker.count_step(edit self) { @step += 1 }
 
 fn Checker.bounds(self, bytes: Span) -> Bounds fails Misuse {
   Bounds.inside(@shadow.size, bytes) else fail :outside_memory(bytes)
-}
-
-// This is inline so that a run without guards pays for just one test.
-inline fn Checker.write(edit self, bytes: Bounds, is_clear: Bool) {
-  proved require bytes.end <= @size()
-
-  proof if @guards.is_empty() {
-    other_guards_are_silent(self, [], 0, @declared(), bytes, is_clear)
-  }
-
-  if @guards.is_empty() { @record_store(bytes) } else { @write_guarded(bytes, is_clear) }
-}
-
-// Records a store, and has each guard that may object judge it.
-fn Checker.write_guarded(edit self, bytes: Bounds, is_clear: Bool) {
-  proved require bytes.end <= @size()
-  claim @has_written(old self, bytes, is_clear)
-
-  spec was = self
-
-  // An overwrite goes by the state just before the store, and a commit by that just after.
-  judges = @guards.write(bytes, is_clear, @shadow, @now)
-  spec numbers = judges.map(judge => judge.number)
-  risks = judges.map(judge => @risk(judge.watch))
-  prove every i, judge in judges {
-    was.watch(judge.number) is some(watch) and risks[i] == was.overwrite_cause(watch)
-  }
-
-  @record_store(bytes)
-  spec var done = 0
-  for i, judge in judges {
-    invariant @has_stored(was, bytes) and @adds_labeled(was) and @declared() == was.declared()
-    invariant every number: Int { @has_updated(was, number, bytes, is_clear) }
-
-    // The guards below `done` have judged the store.
-    invariant done == if i == 0 { 0 } else { numbers[i - 1] + 1 }
-    invariant was.are_reports(@added_since(was), done, bytes, is_clear)
-
-    spec before = self
-    spec number = judge.number
-    prove numbers.has(number) and done <= number
-    prove every other in done..number { not numbers.has(other) }
-    proof other_guards_are_silent(was, @added_since(was), done, number, bytes, is_clear)
-    @judge_store(judge, bytes, is_clear, risks[i])
-    proof is_own_report(was, before, self, number, bytes, is_clear)
-    prove @added_since(was) == before.added_since(was) + @added_since(before)
-    proof one_more_report(
-      was,
-      before.added_since(was),
-      @added_since(before),
-      number,
-      bytes,
-      is_clear,
-    )
-    spec done = number + 1
-  }
-
-  prove every other in done..was.declared() { not numbers.has(other) }
-  proof other_guards_are_silent(was, @added_since(was), done, was.declared(), bytes, is_clear)
-}
-
-inline fn Checker.record_store(edit self, bytes: Bounds) {
-  proved require bytes.end <= @size()
-  proved require every number: Int {
-    if @guards.has_data_in(number, bytes) { @guards.is_suspect(number) }
-  }
-
-  @count_step()
-  now = @now
-  @shadow.update(bytes.start, bytes.end, unflushed, window => window.after_store(now), (_, _) => {})
-}
-
-// Makes it as if scratch bytes had never been stored to. That would change the answers about them,
-// so it has to wait for the end of the run.
-fn Checker.forget_scratch(edit self) {
-  claim identical(self, Checker { ..old self, shadow: @shadow }) and @size() == (old self).size()
-  claim every address in 0..@size() {
-    @window_at(address)
-      == if @is_scratch(address) { untouched } else { (old self).window_at(address) }
-  }
-
-  for bytes in @scratch {
-    invariant every address in 0..@size() {
-      is_done = any done in @scratch { not _rest.has(done) and done.start <= address < done.end }
-      @window_at(address) == if is_done { untouched } else { (old self).window_at(address) }
-    }
-
-    @shadow.update(bytes.start, bytes.end, no_window, _ => untouched, (_, _) => {})
-  }
-}
-
-// Says what a store to the guard's data would be reported as, or returns none if its flag is safely
-// clear.
-fn Checker.risk(self, watch: Watch) -> Problem? {
-  proved require watch.flag.end <= @size()
-  claim result == @overwrite_cause(watch)
-
-  match watch.state {
-    :set => :overwrite_while_set
-    :clear => none
-    :clearing => {
-      var needs_flush = false, is_durable = true
-      Bounds { start, end } = watch.flag
-      spec var done = start
-      @shadow.each(start, end, piece => {
-        invariant needs_flush == any address in start..done { @window_at(address).needs_flush() }
-        invariant is_durable
-          == every address in start..done { @window_at(address).is_durable(@now) }
-
-        prove done == piece.start and start <= done < piece.end and @window_at(done) == piece.window
-        spec done = piece.end
-        if piece.window.needs_flush() { needs_flush = true }
-        if not piece.window.is_durable(@now) { is_durable = false }
-      })
-
-      if is_durable { return none }
-      if needs_flush { :overwrite_before_flush } else { :overwrite_before_fence }
-    }
-  }
-}
-
-// Has one guard judge the store that was just recorded. `risk` is from before that store.
-fn Checker.judge_store(edit self, judge: Judge, bytes: Bounds, is_clear: Bool, risk: Problem?) {
-  proved require @watch(judge.number) is some(current)
-    and current.data == judge.watch.data
-    and current.flag == judge.watch.flag
-  claim @has_judged(old self, judge.number, bytes, is_clear, risk)
-
-  Judge { number, watch } = judge
-  if watch.is_set_by(bytes, is_clear) {
-    if @judge_commit(watch) { @guards.acquit(number) }
-  } else if risk is some(problem) and watch.data.overlaps(bytes) {
-    written = Span.between(max(watch.data.start, bytes.start), min(watch.data.end, bytes.end))
-    @report([Fault { problem, bytes: written }], watch.flag.span())
-  }
-}
-
-// Reports the guard's data that isn't durable, or else returns true.
-inline fn Checker.judge_commit(edit self, watch: Watch) -> ignorable Bool {
-  @check(watch.data, deadline: @now, flag: watch.flag.span())
-}
-
-// Returns the first epoch in which any of the bytes might have become durable, or none if they've
-// never been stored to.
-fn Checker.first_opening(self, bytes: Bounds) -> Epoch? {
-  proved require bytes.end <= @size()
-  spec opening = @opening(bytes.start, bytes.end)
-  claim if result is some(epoch) { epoch == opening } else { opening == not_yet }
-
-  var first = not_yet
-  spec var done = bytes.start
-  @shadow.each(bytes.start, bytes.end, piece => {
-    invariant first == @opening(bytes.start, done)
-
-    prove done == piece.start and bytes.start <= done and @window_at(done) == piece.window
-    first = min(first, piece.window.opens)
-    spec done = piece.end
-  })
-
-  if first == not_yet { none } else { first }
-}
-
-// Reports the bytes that weren't durable when epoch `deadline` began, or else returns true.
-fn Checker.check(edit self, bytes: Bounds, deadline: Epoch, flag: Span? = none) -> Bool {
-  proved require bytes.end <= @size()
-  claim @has_checked(old self, Span.between(bytes.start, bytes.end), deadline, flag, passed: result)
-
-  faults = @shadow.faults(bytes.start, bytes.end, deadline, @now)
-  @report(faults, flag)
-  prove if faults.size > 0 {
-    problem_at(faults, faults[faults.size - 1].bytes.at) == faults[faults.size - 1].problem
-  }
-
-  prove if faults.size > 0 { has_unsafe(@findings) }
-
-  faults.is_empty()
 }
 
 // This is inline so that the proof that `flush` never panics can see which gaps it's given.
