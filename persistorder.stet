@@ -273,12 +273,10 @@ pub fn Checker.guard(edit self, data: Span, flag: Span, is_set: Bool = false) ->
       and @has_declared(old self, result, is_set)
   }
 
-  state: FlagState = if is_set { :set } else { :clearing }
-  watch = Watch { data: @bounds(data), flag: @bounds(flag), state }
-  spec later = max(data.at, flag.at)
-  prove if watch.data.overlaps(watch.flag) { data.holds(later) and flag.holds(later) }
-  if watch.data.overlaps(watch.flag) { fail :flag_overlaps_data(flag) }
+  (data_bounds, flag_bounds) = @separate_bounds(data, flag)
   if flag.size == 0 { fail :empty_flag(flag) }
+  state: FlagState = if is_set { :set } else { :clearing }
+  watch = Watch { data: data_bounds, flag: flag_bounds, state }
   if @risk(watch) is not none { @judge_commit(watch) }
   @guards.add(watch)
 }
@@ -355,10 +353,7 @@ pub fn Checker.check_order(edit self, data: Span, flag: Span) -> ignorable Bool 
     @has_checked(old self, data, deadline: Epoch(opening), flag, passed: result)
   }
 
-  (data_bounds, flag_bounds) = (@bounds(data), @bounds(flag))
-  spec later = max(data.at, flag.at)
-  prove if data_bounds.overlaps(flag_bounds) { data.holds(later) and flag.holds(later) }
-  if data_bounds.overlaps(flag_bounds) { fail :flag_overlaps_data(flag) }
+  (data_bounds, flag_bounds) = @separate_bounds(data, flag)
 
   // A check that came before its commit would otherwise pass, whatever the program did.
   deadline = @first_opening(flag_bounds) else fail :flag_never_stored(flag)
@@ -454,6 +449,15 @@ fn Checker.count_step(edit self) { @step += 1 }
 
 fn Checker.bounds(self, bytes: Span) -> Bounds fails Misuse {
   Bounds.inside(@shadow.size, bytes) else fail :outside_memory(bytes)
+}
+
+// Returns the bounds of some data and its flag, which mustn't share a byte.
+inline fn Checker.separate_bounds(self, data: Span, flag: Span) -> (Bounds, Bounds) fails Misuse {
+  (data_bounds, flag_bounds) = (@bounds(data), @bounds(flag))
+  spec later = max(data.at, flag.at)
+  prove if data_bounds.overlaps(flag_bounds) { data.holds(later) and flag.holds(later) }
+  if data_bounds.overlaps(flag_bounds) { fail :flag_overlaps_data(flag) }
+  (data_bounds, flag_bounds)
 }
 
 // This is inline so that the proof that `flush` never panics can see which gaps it's given.
