@@ -7,7 +7,7 @@
 
 pub module
 
-part core/checks, core/judging
+part core/checks, core/flushing, core/judging
 part core/claim_terms, core/flush_proofs, core/guard_proofs
 
 import sorted
@@ -187,44 +187,10 @@ pub fn Checker.flush(edit self, bytes: Span) fails Misuse {
     }
   }
 
-  spec was = self
   lines = @bounds(bytes).whole_lines(@line_size, @shadow.size)
   @count_step()
-  (now, line_size, memory_size) = (@now, @line_size, @shadow.size)
-
-  // The redundant lines are the gaps between those that needed the flush.
-  var gaps = List<Fault>(), gap_start = lines.start
-  spec var done = lines.start
-  @shadow.update(
-    lines.start,
-    lines.end,
-    flushed,
-    window => window.after_flush(now),
-    (piece, was_flushed) => {
-      invariant was.has_gaps(gaps, lines, gap_start, done)
-
-      prove done == piece.start and piece.start < piece.end <= lines.end
-      prove every address in piece.start..piece.end {
-        was.window_at(address).needs_flush() != was_flushed
-      }
-
-      if not was_flushed {
-        needed = piece.whole_lines(line_size, memory_size)
-        proof lines_up_to(was, gaps, lines, gap_start, piece, needed)
-        add_gap(edit gaps, gap_start, needed.start)
-        gap_start = needed.end
-        prove was.has_gaps(gaps, lines, gap_start, piece.end)
-      } else {
-        // A piece that needs no flush leaves the gaps as they are.
-        prove was.has_gaps(gaps, lines, gap_start, piece.end)
-      }
-
-      spec done = piece.end
-    },
-  )
-
-  add_gap(edit gaps, gap_start, lines.end)
-  @report(gaps)
+  redundant = @flush_lines(lines)
+  @report(redundant)
 }
 
 // Records a fence, which completes every flush so far.
@@ -458,11 +424,6 @@ inline fn Checker.separate_bounds(self, data: Span, flag: Span) -> (Bounds, Boun
   prove if data_bounds.overlaps(flag_bounds) { data.holds(later) and flag.holds(later) }
   if data_bounds.overlaps(flag_bounds) { fail :flag_overlaps_data(flag) }
   (data_bounds, flag_bounds)
-}
-
-// This is inline so that the proof that `flush` never panics can see which gaps it's given.
-inline fn add_gap(edit gaps: List<Fault>, start: Size, end: Size) {
-  if start < end { add_fault(edit gaps, :redundant_flush, start, end) }
 }
 
 fn Checker.report(edit self, faults: [Fault], flag: Span? = none) {

@@ -53,6 +53,6 @@ fn Checker.forget_scratch(edit self) {
       @window_at(address) == if is_done { untouched } else { (old self).window_at(address) }
     }
 
-    @shadow.update(bytes.start, bytes.end, no_window, _ => untouched, (_, _) => {})
+    @shadow.update(bytes, no_window, _ => untouched)
   }
 }

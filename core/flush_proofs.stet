@@ -1,4 +1,4 @@
-// Why the gaps that `Checker.flush` finds are just the lines that didn't need it.
+// Why the gaps that `Checker.flush_lines` finds are just the lines that didn't need it.
 
 part of persistorder
 

@@ -298,48 +298,76 @@ fn Block.sum_up(edit self) {
   @band = band
 }
 
-// Gives each address from `start` up to `end` the window that `change` returns for its old one,
-// unless that's in the band `kept`. A run of kept windows costs just one search. It visits each
-// such run and each other piece first, in order, and says whether it's kept.
+// Gives each of the bytes the window that `change` returns for its old one, unless that's in the
+// band `kept`.
 pub inline fn Shadow.update(
   edit self,
-  start: Size,
-  end: Size,
+  bytes: Bounds,
   kept: Band,
   change: pure fn(Window) -> Window,
-  visit: fn(Bounds, Bool),
 ) {
-  require start <= end <= @size
+  require bytes.end <= @size
   proved require @is_sound()
   claim @is_sound() and @size == old @size
   claim every address in 0..@size {
     was = (old self).window_at(address)
     @window_at(address)
-      == if start <= address < end and not kept.holds(was) { change(was) } else { was }
+      == if bytes.start <= address < bytes.end and not kept.holds(was) { change(was) } else { was }
   }
 
-  var at = start
-  while at < end {
+  var at = bytes.start
+  while at < bytes.end {
     invariant every address in 0..@size {
       was = (old self).window_at(address)
       @window_at(address)
-        == if start <= address < at and not kept.holds(was) { change(was) } else { was }
+        == if bytes.start <= address < at and not kept.holds(was) { change(was) } else { was }
     }
 
-    position = @find(at, near: @recent)
-    @recent = position
-    piece = @piece_at(position, at, end)
-    if at == start and piece.end < end { @sum_up(position, end) }
-    is_kept = kept.holds(piece.window)
-    until = if is_kept and piece.end < end { @run_end(kept, position, end) } else { piece.end }
-    visit(Bounds { start: at, end: until }, is_kept)
-    if not is_kept {
-      @set_piece(position, Piece { ..piece, window: change(piece.window) })
-    }
-
-    prove start <= at < until <= end
-    at = until
+    at = @update_next(bytes, at, kept, change).bytes.end
   }
+}
+
+// The bytes that an update deals with at once. They're a run of kept windows, however many ranges
+// that has, or else they all had one window that wasn't kept.
+pub data Stretch { bytes: Bounds, was_kept: Bool }
+
+// Does the next stretch of an update that has reached address `at`. That costs just one search.
+pub inline fn Shadow.update_next(
+  edit self,
+  bytes: Bounds,
+  at: Size,
+  kept: Band,
+  change: pure fn(Window) -> Window,
+) -> Stretch {
+  proved require @is_sound() and bytes.start <= at < bytes.end <= @size
+  claim @is_sound() and @size == old @size
+  claim at == result.bytes.start < result.bytes.end <= bytes.end
+  claim every address in at..result.bytes.end {
+    kept.holds((old self).window_at(address)) == result.was_kept
+  }
+
+  claim every address in 0..@size {
+    was = (old self).window_at(address)
+    @window_at(address)
+      == if at <= address < result.bytes.end and not result.was_kept { change(was) } else { was }
+  }
+
+  position = @find(at, near: @recent)
+  @recent = position
+  piece = @piece_at(position, at, bytes.end)
+  has_more = piece.end < bytes.end
+
+  // A search can only pass the blocks that are summed up. The first stretch sees to that for all
+  // of the bytes, since doing it for each would take quadratic time. Most updates lie inside one
+  // range, and have nothing to search.
+  if at == bytes.start and has_more { @sum_up(position, bytes.end) }
+  was_kept = kept.holds(piece.window)
+  end = if was_kept and has_more { @run_end(kept, position, bytes.end) } else { piece.end }
+  if not was_kept {
+    @set_piece(position, Piece { ..piece, window: change(piece.window) })
+  }
+
+  Stretch { bytes: Bounds { start: at, end }, was_kept }
 }
 
 // Returns the rest of the range at a position from address `at` on, cut off at `end`.

@@ -3,7 +3,7 @@ import ./finding { Problem }
 import ./window { not_yet }
 
 fn Shadow.set(edit self, start: Size, end: Size, window: Window) {
-  @update(start, end, no_window, _ => window, (_, _) => {})
+  @update(Bounds { start, end }, no_window, _ => window)
 }
 
 fn Shadow.pieces(self, start: Size, end: Size) -> List<Piece> {
@@ -26,15 +26,15 @@ fn runs(windows: [Window], start: Size, end: Size) -> List<Piece> {
   pieces
 }
 
-// What an update should visit: each of those runs, with neighbors that are both kept made one.
-fn visits(windows: [Window], start: Size, end: Size, kept: Band) -> List<(Bounds, Bool)> {
-  var expected = List<(Bounds, Bool)>()
+// An update's stretches: each of those runs, with neighbors that are both kept made one.
+fn stretches(windows: [Window], start: Size, end: Size, kept: Band) -> List<Stretch> {
+  var expected = List<Stretch>()
   for piece in runs(windows, start, end) {
-    is_kept = kept.holds(piece.window)
-    if is_kept and edit expected.last() is some(last) and last.1 {
-      last.0.end = piece.end
+    was_kept = kept.holds(piece.window)
+    if was_kept and edit expected.last() is some(last) and last.was_kept {
+      last.bytes.end = piece.end
     } else {
-      expected.push((Bounds { start: piece.start, end: piece.end }, is_kept))
+      expected.push(Stretch { bytes: Bounds { start: piece.start, end: piece.end }, was_kept })
     }
   }
 
@@ -105,16 +105,16 @@ test "it agrees with a list that has a window for each address" (seed: u32) {
     // The new window depends on the old, which shows up an address that's changed twice.
     step = rng.below(3)
     kept = Band { earliest: rng.below(5), latest: rng.below(4) }
-    var visited = List<(Bounds, Bool)>()
-    shadow.update(
-      start,
-      end,
-      kept,
-      was => window((was.opens + step) % 3),
-      (bytes, is_kept) => { visited.push((bytes, is_kept)) },
-    )
+    bytes = Bounds { start, end }
+    var by_stretch = copy shadow
+    shadow.update(bytes, kept, was => window((was.opens + step) % 3))
+    for expected in stretches(plain, start, end, kept) {
+      at = expected.bytes.start
+      expect by_stretch.update_next(bytes, at, kept, was => window((was.opens + step) % 3))
+        == expected
+    }
 
-    expect visited == visits(plain, start, end, kept)
+    expect by_stretch == shadow
     for at in start..end {
       if not kept.holds(plain[at]) { plain[at] = window((plain[at].opens + step) % 3) }
     }
