@@ -90,7 +90,7 @@ Both checks also return whether they passed. A call fails with a `Misuse` if a s
 ## Speed
 Neighboring bytes with the same interval share one range of about 35 bytes, so no call's cost depends on the size of its span.
 - A store or a flush pays for the ranges that it changes, and a check for the findings that it makes. They pass the other ranges in blocks, up to thousands at a time. A fence takes constant time.
-- A store visits the guards whose data it writes, and each flag that it touches, however many guards share that flag. A commit also visits the flag's first guard, and those whose data hasn't been found durable since it was last written.
+- A store visits the guards whose data it writes, and each flag that it touches, however many guards share that flag. A commit also visits the flag's guards whose data hasn't been found durable since it was last written.
 - Scratch adds nothing to a store's cost. Each different span is kept until `finish`, where it costs about as much as one store.
 
 test/large.stet and test/long_runs.stet gave these times on one core, where a commit is five to nine operations:

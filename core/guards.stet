@@ -8,6 +8,7 @@ import ./flag_history { FlagHistory, FlagState }
 import ./shadow { Shadow }
 import ./span { Bounds, Span }
 import ./span_index { SpanIndex, Tile, is_increasing, sort_distinct, tiles_cover }
+import ./suspects { Suspects }
 import ./window { Epoch }
 
 // What's needed to drop a guard. A run's guards are numbered from 0, in order of declaration.
@@ -50,14 +51,18 @@ pub data Judge { number: Int, watch: Watch }
 
 data Declaration { data: Bounds, flag_id: Size, was_set: Bool }
 
-// What's shared by the standing guards that have just the same flag. Its id is the number of the
-// guard that was first declared on it.
+// What's shared by the standing guards that have just the same flag.
 data Flag {
   bytes: Bounds,
-  guard_count: Size,
+  guard_count: Size = 0,
   history: FlagHistory = FlagHistory {},
-  // The first guard is always a suspect and needn't be here, so an unshared flag's set stays empty.
-  suspects: Set<Int> = Set(),
+  suspects: Suspects = Suspects(),
+}
+
+// A guard starts out as a suspect.
+fn Flag.add_guard(edit self, number: Size) {
+  @guard_count += 1
+  @suspects.add(number)
 }
 
 pub type Guards {
@@ -73,16 +78,15 @@ pub type Guards {
   claim every id, flag in @flags { 0 <= id < @declared and flag.history.is_within(@declared) }
   claim every bytes, id in @flag_ids { @flags.get(id) is some(flag) and flag.bytes == bytes }
 
-  // A flag's id isn't the number of another flag's guard.
-  claim every number, guard in @standing { guard.flag_id == number or not @flags.has(number) }
-
   // A flag is kept just as long as it has a guard.
   claim every id, flag in @flags {
     0 < flag.guard_count == @standing.count((_, guard) => guard.flag_id == id)
   }
 
   claim every id, flag in @flags {
-    every number in flag.suspects { @standing.get(number) is some(guard) and guard.flag_id == id }
+    every number: Int {
+      if flag.suspects.has(number) { @standing.get(number) is some(guard) and guard.flag_id == id }
+    }
   }
 
   // The indexes have the spans of the standing guards, and nothing else.
@@ -104,7 +108,7 @@ pub spec fn Guards.watch(self, number: Int) -> Watch? {
 pub spec fn Guards.is_suspect(self, number: Int) -> Bool {
   @standing.get(number) is some(guard)
     and @flags.get(guard.flag_id) is some(flag)
-    and (guard.flag_id == number or flag.suspects.has(number))
+    and flag.suspects.has(number)
 }
 
 pub spec fn Guards.has(self, guard: Guard) -> Bool {
@@ -245,7 +249,7 @@ fn Guards.suspect(edit self, number: Int, memory: Shadow, now: Epoch) {
 
   guard = @standing[number]
   edit flag = @flags[guard.flag_id]
-  if number != guard.flag_id { flag.suspects.add(number) }
+  flag.suspects.add(number)
 
   // This saves the next store to the data from reading the flag.
   if flag.history.state(number, guard.was_set) == :clearing
@@ -281,19 +285,9 @@ fn Guards.add_suspects(self, edit numbers: List<Int>, ids: [Int], bytes: Bounds,
         == ((old numbers).has(number) or (is_done and @judges_commit(number, bytes, is_clear)))
     }
 
-    if sets_flag(@flags[id].bytes, bytes, is_clear) { @add_suspects_of(id, edit numbers) }
+    flag = @flags[id]
+    if sets_flag(flag.bytes, bytes, is_clear) { flag.suspects.add_to(edit numbers) }
   }
-}
-
-fn Guards.add_suspects_of(self, id: Int, edit numbers: List<Int>) {
-  proved require @flags.has(id)
-  claim every number: Int {
-    is_own = @standing.get(number) is some(guard) and guard.flag_id == id
-    numbers.has(number) == ((old numbers).has(number) or (is_own and @is_suspect(number)))
-  }
-
-  if @standing.has(id) { numbers.push(id) }
-  for number in @flags[id].suspects { numbers.push(number) }
 }
 
 fn Guards.write_flags(
@@ -352,18 +346,17 @@ fn Guards.write_flag(
   }
 }
 
-// Records that a guard's data has been found durable. A flag's first guard stays a suspect.
+// Records that a guard's data has been found durable.
 pub fn Guards.acquit(edit self, number: Int) {
   proved require @watch(number) is not none
   claim @declared == old @declared
-  claim @is_suspect(number) == @flags.has(number)
+  claim not @is_suspect(number)
   claim every other: Int { @watch(other) == (old self).watch(other) }
   claim every other: Int {
     other == number or @is_suspect(other) == (old self).is_suspect(other)
   }
 
-  id = @standing[number].flag_id
-  if id != number { @flags[id].suspects.swap_remove(number) }
+  @flags[@standing[number].flag_id].suspects.remove(number)
 }
 
 // A guard starts out as a suspect.
@@ -380,16 +373,19 @@ pub fn Guards.add(edit self, watch: Watch) -> Guard {
   }
 
   number = take_number(edit @declared)
+
+  // A new flag needs an id that no other has, and this number will do.
   flag_id = @flag_ids.get_or_insert(watch.flag, number)
   @standing[number] = Declaration { data: watch.data, flag_id, was_set: watch.state == :set }
   @data_index.add(watch.data, number)
-  if flag_id == number {
-    @flags[flag_id] = Flag { bytes: watch.flag, guard_count: 1 }
+  is_new_flag = flag_id == number
+  if is_new_flag {
+    var flag = Flag { bytes: watch.flag }
+    flag.add_guard(number)
+    @flags[flag_id] = flag
     @flag_index.add(watch.flag, flag_id)
   } else {
-    edit flag = @flags[flag_id]
-    flag.guard_count += 1
-    flag.suspects.add(number)
+    @flags[flag_id].add_guard(number)
   }
 
   watch.guard(number)
@@ -415,7 +411,7 @@ pub fn Guards.remove(edit self, guard: Guard) -> Bool {
   @standing.swap_remove(guard.number)
   edit flag = @flags[id]
   flag.guard_count -= 1
-  flag.suspects.swap_remove(guard.number)
+  flag.suspects.remove(guard.number)
   if flag.guard_count == 0 {
     @flag_index.remove(watch.flag, id)
     @flag_ids.swap_remove(watch.flag)

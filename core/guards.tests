@@ -6,7 +6,7 @@ fn Guards.judges(edit self, bytes: Bounds) -> List<Int> {
   @write(bytes, is_clear: false, Shadow.new(4096), now: 0).map(judge => judge.number)
 }
 
-test "a commit is judged by the first guard, and by those whose data may not be durable" {
+test "a commit is judged by just the guards whose data may not be durable" {
   var guards = Guards()
   for number in 0..4 {
     _ = guards.add(Watch { data: entry(number), flag: counter, state: :set })
@@ -15,9 +15,10 @@ test "a commit is judged by the first guard, and by those whose data may not be 
   expect guards.judges(counter) == [0, 1, 2, 3]
 
   for number in 0..4 { guards.acquit(number) }
-  expect guards.judges(counter) == [0]
+  expect guards.judges(counter).is_empty()
   expect guards.judges(entry(3)) == [3] and guards.judges(entry(2)) == [2]
-  expect guards.judges(counter) == [0, 2, 3]
+  expect guards.judges(counter) == [2, 3]
+  expect guards.judges(entry(0)) == [0] and guards.judges(counter) == [0, 2, 3]
 }
 
 test "nothing is kept of a flag once its last guard is dropped" {
