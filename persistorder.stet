@@ -13,7 +13,7 @@ part core/claim_terms, core/flush_proofs, core/guard_proofs
 import sorted
 import ./core/finding { Fault, add_fault, are_runs, faults_of, has_unsafe, problem_at }
 import ./core/flag_history { FlagState }
-import ./core/guards { Guards, Judge, Watch }
+import ./core/guards { Guards, Watch }
 import ./core/ranges { changes_below }
 import ./core/shadow { Shadow }
 import ./core/span { Bounds, LineSize, is_line_edge, line_of, touches_line }
@@ -241,10 +241,9 @@ pub fn Checker.guard(edit self, data: Span, flag: Span, is_set: Bool = false) ->
 
   (data_bounds, flag_bounds) = @separate_bounds(data, flag)
   if flag.size == 0 { fail :empty_flag(flag) }
-  state: FlagState = if is_set { :set } else { :clearing }
-  watch = Watch { data: data_bounds, flag: flag_bounds, state }
+  watch = @guards.add(data_bounds, flag_bounds, is_set)
   if @risk(watch) is not none { @judge_commit(watch) }
-  @guards.add(watch)
+  watch.handle()
 }
 
 // Ends a guard. What it has found still counts.

@@ -11,11 +11,20 @@ import ./span_index { SpanIndex, Tile, is_increasing, sort_distinct, tiles_cover
 import ./suspects { Suspects }
 import ./window { Epoch }
 
-// What's needed to drop a guard. A run's guards are numbered from 0, in order of declaration.
+// The handle that a user keeps in order to drop a guard. A run's guards are numbered from 0, in
+// order of declaration.
 pub data Guard { number: Size, data: Span, flag: Span }
 
-// What's known of a standing guard.
-pub data Watch { data: Bounds, flag: Bounds, state: FlagState }
+// What's stored for a standing guard, which never changes. The rest is kept once for each flag.
+data GuardRecord { data: Bounds, flag_id: Size, was_set: Bool }
+
+// A standing guard at one moment, put together from its record and its flag. It's what a write is
+// judged by and what the claims speak of, and it's never stored.
+pub data Watch { number: Size, data: Bounds, flag: Bounds, state: FlagState }
+
+pub fn Watch.handle(self) -> Guard {
+  Guard { number: @number, data: @data.span(), flag: @flag.span() }
+}
 
 // A clear of only part of the flag sets it, like any other store.
 fn sets_flag(flag: Bounds, bytes: Bounds, is_clear: Bool) -> Bool {
@@ -46,11 +55,6 @@ pub spec fn Watch.after(self, bytes: Bounds, is_clear: Bool, memory: Shadow, now
   }
 }
 
-// A guard that has to judge a write, as it was just before that.
-pub data Judge { number: Int, watch: Watch }
-
-data Declaration { data: Bounds, flag_id: Size, was_set: Bool }
-
 // What's shared by the standing guards that have just the same flag.
 data Flag {
   bytes: Bounds,
@@ -67,7 +71,7 @@ fn Flag.add_guard(edit self, number: Size) {
 
 pub type Guards {
   pub readonly declared: Size = 0,
-  standing: Map<Int, Declaration> = Map(),
+  standing: Map<Int, GuardRecord> = Map(),
   flags: Map<Int, Flag> = Map(),
   flag_ids: Map<Bounds, Size> = Map(),
   data_index: SpanIndex = SpanIndex(),
@@ -100,9 +104,9 @@ pub type Guards {
 
 // This is none unless the guard is standing.
 pub spec fn Guards.watch(self, number: Int) -> Watch? {
-  Declaration { data, flag_id, was_set } = try @standing.get(number)
+  GuardRecord { data, flag_id, was_set } = try @standing.get(number)
   flag = try @flags.get(flag_id)
-  Watch { data, flag: flag.bytes, state: flag.history.state(number, was_set) }
+  Watch { number, data, flag: flag.bytes, state: flag.history.state(number, was_set) }
 }
 
 pub spec fn Guards.is_suspect(self, number: Int) -> Bool {
@@ -112,7 +116,7 @@ pub spec fn Guards.is_suspect(self, number: Int) -> Bool {
 }
 
 pub spec fn Guards.has(self, guard: Guard) -> Bool {
-  @watch(guard.number) is some(watch) and watch.guard(guard.number) == guard
+  @watch(guard.number) is some(watch) and watch.handle() == guard
 }
 
 pub spec fn Guards.are_inside(self, memory: Shadow) -> Bool {
@@ -163,20 +167,21 @@ fn Guards.get(self, number: Int) -> Watch {
   proved require @watch(number) is not none
   claim @watch(number) == result
 
-  Declaration { data, flag_id, was_set } = @standing[number]
+  GuardRecord { data, flag_id, was_set } = @standing[number]
   flag = @flags[flag_id]
-  Watch { data, flag: flag.bytes, state: flag.history.state(number, was_set) }
+  Watch { number, data, flag: flag.bytes, state: flag.history.state(number, was_set) }
 }
 
-// Follows a write that's about to be made to this memory. It returns the guards whose data is
-// written and the suspects of the flags that are set, in order of declaration.
+// Follows a write that's about to be made to this memory. It returns the write's *judges* as they
+// were just before it, in order of declaration. Those are the guards whose data is written, and the
+// suspects of the flags that are set.
 pub fn Guards.write(
   edit self,
   bytes: Bounds,
   is_clear: Bool,
   memory: Shadow,
   now: Epoch,
-) -> List<Judge> {
+) -> List<Watch> {
   proved require memory.is_sound() and @are_inside(memory) and bytes.end <= memory.size
   claim @declared == old @declared
   claim every number: Int {
@@ -192,10 +197,10 @@ pub fn Guards.write(
     @is_suspect(number) == ((old self).is_suspect(number) or (old self).has_data_in(number, bytes))
   }
 
-  claim is_increasing(result.map(judge => judge.number))
-  claim every judge in result { (old self).is_like(judge.number, judge.watch, memory, now) }
+  claim is_increasing(result.map(judge => Int(judge.number)))
+  claim every judge in result { (old self).is_like(judge.number, judge, memory, now) }
   claim every number: Int {
-    result.map(judge => judge.number).has(number)
+    result.map(judge => Int(judge.number)).has(number)
       == ((old self).has_data_in(number, bytes)
         or (old self).judges_commit(number, bytes, is_clear))
   }
@@ -204,8 +209,8 @@ pub fn Guards.write(
   ids = @flags_in(bytes)
   @add_suspects(edit numbers, ids, bytes, is_clear)
   sort_distinct(edit numbers)
-  judges = numbers.map(number => Judge { number, watch: @get(number) })
-  prove judges.map(judge => judge.number) == numbers
+  judges = numbers.map(number => @get(number))
+  prove judges.map(judge => Int(judge.number)) == numbers
   @write_flags(ids, bytes, is_clear, memory, now)
   judges
 }
@@ -359,11 +364,13 @@ pub fn Guards.acquit(edit self, number: Int) {
   @flags[@standing[number].flag_id].suspects.remove(number)
 }
 
-// A guard starts out as a suspect.
-pub fn Guards.add(edit self, watch: Watch) -> Guard {
-  proved require watch.state != :clear
+// Declares a guard. One that's declared clear has yet to find that its clear is durable.
+pub fn Guards.add(edit self, data: Bounds, flag: Bounds, is_set: Bool) -> Watch {
   claim result.number == old @declared and @declared == old @declared + 1
-  claim @has(result) and @watch(result.number) == watch
+  claim result.data == data
+    and result.flag == flag
+    and result.state == if is_set { FlagState.set } else { FlagState.clearing }
+  claim @has(result.handle()) and @watch(result.number) == result
   claim every other: Int {
     other == result.number or @watch(other) == (old self).watch(other)
   }
@@ -375,20 +382,20 @@ pub fn Guards.add(edit self, watch: Watch) -> Guard {
   number = take_number(edit @declared)
 
   // A new flag needs an id that no other has, and this number will do.
-  flag_id = @flag_ids.get_or_insert(watch.flag, number)
-  @standing[number] = Declaration { data: watch.data, flag_id, was_set: watch.state == :set }
-  @data_index.add(watch.data, number)
+  flag_id = @flag_ids.get_or_insert(flag, number)
   is_new_flag = flag_id == number
+  @standing[number] = GuardRecord { data, flag_id, was_set: is_set }
+  @data_index.add(data, number)
   if is_new_flag {
-    var flag = Flag { bytes: watch.flag }
-    flag.add_guard(number)
-    @flags[flag_id] = flag
-    @flag_index.add(watch.flag, flag_id)
+    var added = Flag { bytes: flag }
+    added.add_guard(number)
+    @flags[flag_id] = added
+    @flag_index.add(flag, flag_id)
   } else {
     @flags[flag_id].add_guard(number)
   }
 
-  watch.guard(number)
+  Watch { number, data, flag, state: if is_set { :set } else { :clearing } }
 }
 
 // Returns false if the guard isn't standing. Its spans are compared too, since one from another run
@@ -406,13 +413,17 @@ pub fn Guards.remove(edit self, guard: Guard) -> Bool {
 
   id = @standing.get(guard.number)?.flag_id else return false
   watch = @get(guard.number)
-  if watch.guard(guard.number) != guard { return false }
+  if watch.handle() != guard { return false }
   @data_index.remove(watch.data, guard.number)
   @standing.swap_remove(guard.number)
   edit flag = @flags[id]
   flag.guard_count -= 1
   flag.suspects.remove(guard.number)
   if flag.guard_count == 0 {
+    // No standing guard is left without its flag.
+    prove @standing.count((_, other) => other.flag_id == id) == 0
+    prove every _, other in @standing { other.flag_id != id }
+
     @flag_index.remove(watch.flag, id)
     @flag_ids.swap_remove(watch.flag)
     @flags.swap_remove(id)
@@ -421,12 +432,9 @@ pub fn Guards.remove(edit self, guard: Guard) -> Bool {
   true
 }
 
-// This panics after 2^56 declarations.
+// This panics after 2^56 declarations. It stands alone, and is `pub`, so that `Checker.guard` can
+// name just this count as an exception to its claim that it never panics.
 pub fn take_number(edit declared: Size) -> Size {
   declared += 1
   declared - 1
-}
-
-fn Watch.guard(self, number: Size) -> Guard {
-  Guard { number, data: @data.span(), flag: @flag.span() }
 }

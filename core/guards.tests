@@ -8,9 +8,7 @@ fn Guards.judges(edit self, bytes: Bounds) -> List<Int> {
 
 test "a commit is judged by just the guards whose data may not be durable" {
   var guards = Guards()
-  for number in 0..4 {
-    _ = guards.add(Watch { data: entry(number), flag: counter, state: :set })
-  }
+  for number in 0..4 { _ = guards.add(entry(number), counter, is_set: true) }
 
   expect guards.judges(counter) == [0, 1, 2, 3]
 
@@ -23,8 +21,7 @@ test "a commit is judged by just the guards whose data may not be durable" {
 
 test "nothing is kept of a flag once its last guard is dropped" {
   var guards = Guards()
-  declared =
-    List.filled_by(3, n => guards.add(Watch { data: entry(n), flag: counter, state: :set }))
+  declared = List.filled_by(3, n => guards.add(entry(n), counter, is_set: true).handle())
   expect guards.flags.size == 1
 
   for guard in declared { expect guards.remove(guard) }

@@ -22,8 +22,8 @@ fn Checker.write_guarded(edit self, bytes: Bounds, is_clear: Bool) {
 
   // An overwrite goes by the state just before the store, and a commit by that just after.
   judges = @guards.write(bytes, is_clear, @shadow, @now)
-  spec numbers = judges.map(judge => judge.number)
-  risks = judges.map(judge => @risk(judge.watch))
+  spec numbers = judges.map(judge => Int(judge.number))
+  risks = judges.map(judge => @risk(judge))
   prove every i, judge in judges {
     was.watch(judge.number) is some(watch) and risks[i] == was.overwrite_cause(watch)
   }
@@ -103,18 +103,17 @@ fn Checker.risk(self, watch: Watch) -> Problem? {
 }
 
 // Has one guard judge the store that was just recorded. `risk` is from before that store.
-fn Checker.judge_store(edit self, judge: Judge, bytes: Bounds, is_clear: Bool, risk: Problem?) {
+fn Checker.judge_store(edit self, judge: Watch, bytes: Bounds, is_clear: Bool, risk: Problem?) {
   proved require @watch(judge.number) is some(current)
-    and current.data == judge.watch.data
-    and current.flag == judge.watch.flag
+    and current.data == judge.data
+    and current.flag == judge.flag
   claim @has_judged(old self, judge.number, bytes, is_clear, risk)
 
-  Judge { number, watch } = judge
-  if watch.is_set_by(bytes, is_clear) {
-    if @judge_commit(watch) { @guards.acquit(number) }
-  } else if risk is some(problem) and watch.data.overlaps(bytes) {
-    written = Span.between(max(watch.data.start, bytes.start), min(watch.data.end, bytes.end))
-    @report([Fault { problem, bytes: written }], watch.flag.span())
+  if judge.is_set_by(bytes, is_clear) {
+    if @judge_commit(judge) { @guards.acquit(judge.number) }
+  } else if risk is some(problem) and judge.data.overlaps(bytes) {
+    written = Span.between(max(judge.data.start, bytes.start), min(judge.data.end, bytes.end))
+    @report([Fault { problem, bytes: written }], judge.flag.span())
   }
 }
 
