@@ -13,7 +13,7 @@ part core/claim_terms, core/flush_proofs, core/guard_proofs
 import sorted
 import ./core/finding { Fault, add_fault, are_runs, faults_of, has_unsafe, problem_at }
 import ./core/flag_history { FlagState }
-import ./core/guards { Guards, Watch }
+import ./core/guards { Guards, GuardSnapshot }
 import ./core/ranges { changes_below }
 import ./core/shadow { Shadow }
 import ./core/span { Bounds, LineSize, is_line_edge, line_of, touches_line }
@@ -85,13 +85,13 @@ pub type Checker {
 
   // Each guard is inside memory, and has a flag that's apart from its data.
   claim every number: Int {
-    if @watch(number) is some(watch) { @can_watch(watch) }
+    if @snapshot(number) is some(snapshot) { @is_valid_guard(snapshot) }
   }
 
   // A commit can leave out the guards that aren't suspects, since their data is durable.
   claim every number: Int {
-    if @watch(number) is some(watch) {
-      @guards.is_suspect(number) or @shadow.has_closed(watch.data, @now)
+    if @snapshot(number) is some(snapshot) {
+      @guards.is_suspect(number) or @shadow.has_closed(snapshot.data, @now)
     }
   }
 
@@ -241,9 +241,9 @@ pub fn Checker.guard(edit self, data: Span, flag: Span, is_set: Bool = false) ->
 
   (data_bounds, flag_bounds) = @separate_bounds(data, flag)
   if flag.size == 0 { fail :empty_flag(flag) }
-  watch = @guards.add(data_bounds, flag_bounds, is_set)
-  if @risk(watch) is not none { @judge_commit(watch) }
-  watch.handle()
+  snapshot = @guards.add(data_bounds, flag_bounds, is_set)
+  if @risk(snapshot) is not none { @judge_commit(snapshot) }
+  snapshot.handle()
 }
 
 // Ends a guard. What it has found still counts.
@@ -256,7 +256,7 @@ pub fn Checker.drop_guard(edit self, guard: Guard) fails Misuse {
     and @declared() == (old self).declared()
   claim if succeeds {
     every number: Int {
-      @watch(number) == if number == guard.number { none } else { (old self).watch(number) }
+      @snapshot(number) == if number == guard.number { none } else { (old self).snapshot(number) }
     }
   }
 

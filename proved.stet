@@ -5,7 +5,7 @@ part core/run_proofs, core/guard_run_proofs
 
 import ./core/finding { Problem, faults_of, has_unsafe, problem_at }
 import ./core/guard_rules as rules
-import ./core/guards { Guard, Watch }
+import ./core/guards { Guard, GuardSnapshot }
 import ./core/machine as model { Call, Machine }
 import ./core/scratch_laws
 import ./core/span { Bounds }

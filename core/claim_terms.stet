@@ -118,28 +118,28 @@ internal spec fn Checker.has_checked(
 internal spec fn Checker.declared(self) -> Int { @guards.declared }
 
 // The guard with this number, or none if it isn't standing.
-internal spec fn Checker.watch(self, number: Int) -> Watch? { @guards.watch(number) }
+internal spec fn Checker.snapshot(self, number: Int) -> GuardSnapshot? { @guards.snapshot(number) }
 
-spec fn Checker.can_watch(self, watch: Watch) -> Bool {
-  watch.data.end <= @size()
-    and watch.flag.start < watch.flag.end <= @size()
-    and not watch.data.overlaps(watch.flag)
+spec fn Checker.is_valid_guard(self, snapshot: GuardSnapshot) -> Bool {
+  snapshot.data.end <= @size()
+    and snapshot.flag.start < snapshot.flag.end <= @size()
+    and not snapshot.data.overlaps(snapshot.flag)
 }
 
-internal spec fn Checker.may_be_set(self, watch: Watch) -> Bool {
-  watch.state == :set
-    or (watch.state == :clearing and any address in watch.flag.start..watch.flag.end {
+internal spec fn Checker.may_be_set(self, snapshot: GuardSnapshot) -> Bool {
+  snapshot.state == :set
+    or (snapshot.state == :clearing and any address in snapshot.flag.start..snapshot.flag.end {
       not @window_at(address).is_durable(@now)
     })
 }
 
 // What a store to the guard's data would be reported as, if anything.
-internal spec fn Checker.overwrite_cause(self, watch: Watch) -> Problem? {
-  if not @may_be_set(watch) {
+internal spec fn Checker.overwrite_cause(self, snapshot: GuardSnapshot) -> Problem? {
+  if not @may_be_set(snapshot) {
     none
-  } else if watch.state == :set {
+  } else if snapshot.state == :set {
     :overwrite_while_set
-  } else if (any address in watch.flag.start..watch.flag.end {
+  } else if (any address in snapshot.flag.start..snapshot.flag.end {
     @window_at(address).needs_flush()
   }) {
     :overwrite_before_flush
@@ -151,18 +151,18 @@ internal spec fn Checker.overwrite_cause(self, watch: Watch) -> Problem? {
 // What a guard has to say of an address, if these bytes are written next.
 internal spec fn Checker.verdict(
   self,
-  watch: Watch,
+  snapshot: GuardSnapshot,
   bytes: Bounds,
   is_clear: Bool,
   address: Int,
 ) -> Problem? {
   is_written = bytes.start <= address < bytes.end
-  if not watch.data.start <= address < watch.data.end {
+  if not snapshot.data.start <= address < snapshot.data.end {
     none
-  } else if watch.is_set_by(bytes, is_clear) {
+  } else if snapshot.is_set_by(bytes, is_clear) {
     if is_written { :missing_flush } else { @window_at(address).problem(@now, @now) }
   } else if is_written {
-    @overwrite_cause(watch)
+    @overwrite_cause(snapshot)
   } else {
     none
   }
@@ -177,15 +177,16 @@ internal spec fn Checker.has_updated(
   bytes: Bounds,
   is_clear: Bool,
 ) -> Bool {
-  was = before.watch(number) else return @watch(number) is none
+  was = before.snapshot(number) else return @snapshot(number) is none
   if was.is_set_by(bytes, is_clear) {
-    @watch(number) == Watch { ..was, state: :set }
+    @snapshot(number) == GuardSnapshot { ..was, state: :set }
   } else if was.flag.overlaps(bytes) {
-    @watch(number)
-      == Watch { ..was, state: if before.may_be_set(was) { :clearing } else { :clear } }
+    @snapshot(number)
+      == GuardSnapshot { ..was, state: if before.may_be_set(was) { :clearing } else { :clear } }
   } else {
-    @watch(number) == was
-      or (not before.may_be_set(was) and @watch(number) == Watch { ..was, state: :clear })
+    @snapshot(number) == was
+      or (not before.may_be_set(was)
+        and @snapshot(number) == GuardSnapshot { ..was, state: :clear })
   }
 }
 
@@ -198,11 +199,11 @@ internal spec fn Checker.is_report(
   is_clear: Bool,
 ) -> Bool {
   opaque
-  watch = @watch(number) else return findings.size == 0
+  snapshot = @snapshot(number) else return findings.size == 0
   are_runs(faults_of(findings), 0, @size())
-    and (every found in findings { found.flag == watch.flag.span() })
+    and (every found in findings { found.flag == snapshot.flag.span() })
     and every address: Int {
-      problem_at(faults_of(findings), address) == @verdict(watch, bytes, is_clear, address)
+      problem_at(faults_of(findings), address) == @verdict(snapshot, bytes, is_clear, address)
     }
 }
 
@@ -254,18 +255,18 @@ internal spec fn Checker.has_written(self, before: Checker, bytes: Bounds, is_cl
 
 // What a declaration does. If the flag may be set, it reports each byte of data that isn't durable.
 internal spec fn Checker.has_declared(self, before: Checker, guard: Guard, is_set: Bool) -> Bool {
-  watch = @watch(guard.number) else return false
+  snapshot = @snapshot(guard.number) else return false
   @guards.has(guard)
-    and watch.state == (if is_set { FlagState.set } else { FlagState.clearing })
+    and snapshot.state == (if is_set { FlagState.set } else { FlagState.clearing })
     and @declared() == before.declared() + 1
     and (every other: Int {
-      other == guard.number or @watch(other) == before.watch(other)
+      other == guard.number or @snapshot(other) == before.snapshot(other)
     })
     and @is_same_run(before)
     and @adds_findings(before, guard.flag)
     and every address: Int {
       @reported(before, address)
-        == if guard.data.holds(address) and before.may_be_set(watch) {
+        == if guard.data.holds(address) and before.may_be_set(snapshot) {
           before.window_at(address).problem(@now, @now)
         } else {
           none

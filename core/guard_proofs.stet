@@ -11,15 +11,15 @@ spec fn Checker.has_judged(
   is_clear: Bool,
   risk: Problem?,
 ) -> Bool {
-  watch = before.watch(number) else return false
-  is_set = watch.is_set_by(bytes, is_clear)
+  snapshot = before.snapshot(number) else return false
+  is_set = snapshot.is_set_by(bytes, is_clear)
   @is_same_run(before)
-    and @adds_findings(before, watch.flag.span())
+    and @adds_findings(before, snapshot.flag.span())
     and @declared() == before.declared()
-    and (every other: Int { @watch(other) == before.watch(other) })
+    and (every other: Int { @snapshot(other) == before.snapshot(other) })
     and every address: Int {
       @reported(before, address)
-        == if not watch.data.start <= address < watch.data.end {
+        == if not snapshot.data.start <= address < snapshot.data.end {
           none
         } else if is_set {
           before.window_at(address).problem(@now, @now)
@@ -40,8 +40,8 @@ proof fn is_own_report(
   is_clear: Bool,
 ) {
   require before.has_stored(was, bytes), before.has_updated(was, number, bytes, is_clear)
-  require was.watch(number) is some(watch)
-    and after.has_judged(before, number, bytes, is_clear, was.overwrite_cause(watch))
+  require was.snapshot(number) is some(snapshot)
+    and after.has_judged(before, number, bytes, is_clear, was.overwrite_cause(snapshot))
   claim was.is_report(after.added_since(before), number, bytes, is_clear)
 }
 

@@ -12,12 +12,12 @@ spec fn has_followed_guard(
 ) -> Bool {
   require 0 <= calls <= run.size
 
-  guard = rules.standing(machine, run, calls, number) else return checker.watch(number) is none
-  checker.watch(number) is some(watch)
-    and watch.data.span() == guard.data
-    and watch.flag.span() == guard.flag
-    and (watch.state == :set) == guard.is_set
-    and checker.may_be_set(watch) == guard.may_be_set
+  guard = rules.standing(machine, run, calls, number) else return checker.snapshot(number) is none
+  checker.snapshot(number) is some(snapshot)
+    and snapshot.data.span() == guard.data
+    and snapshot.flag.span() == guard.flag
+    and (snapshot.state == :set) == guard.is_set
+    and checker.may_be_set(snapshot) == guard.may_be_set
 }
 
 spec fn has_followed_guards(checker: Checker, machine: Machine, run: [Call], calls: Int) -> Bool {
@@ -32,13 +32,20 @@ spec fn is_write(machine: Machine, call: Call, bytes: Bounds, is_clear: Bool) ->
     and call == if is_clear { Call.clear(bytes.span()) } else { Call.store(bytes.span()) }
 }
 
-proof fn sets_agree(machine: Machine, call: Call, bytes: Bounds, is_clear: Bool, watch: Watch) {
-  require is_write(machine, call, bytes, is_clear), watch.flag.start < watch.flag.end
-  claim rules.sets(machine, call, watch.flag.span()) == watch.is_set_by(bytes, is_clear)
-  claim rules.clears(machine, call, watch.flag.span())
-    == (watch.flag.overlaps(bytes) and not watch.is_set_by(bytes, is_clear))
+proof fn sets_agree(
+  machine: Machine,
+  call: Call,
+  bytes: Bounds,
+  is_clear: Bool,
+  snapshot: GuardSnapshot,
+) {
+  require is_write(machine, call, bytes, is_clear), snapshot.flag.start < snapshot.flag.end
+  claim rules.sets(machine, call, snapshot.flag.span()) == snapshot.is_set_by(bytes, is_clear)
+  claim rules.clears(machine, call, snapshot.flag.span())
+    == (snapshot.flag.overlaps(bytes) and not snapshot.is_set_by(bytes, is_clear))
 
-  prove machine.stores(call, max(watch.flag.start, bytes.start)) or not watch.flag.overlaps(bytes)
+  prove machine.stores(call, max(snapshot.flag.start, bytes.start))
+    or not snapshot.flag.overlaps(bytes)
 }
 
 proof fn may_be_set_agrees(
@@ -46,12 +53,13 @@ proof fn may_be_set_agrees(
   machine: Machine,
   run: [Call],
   calls: Int,
-  watch: Watch,
+  snapshot: GuardSnapshot,
 ) {
-  require has_followed(checker, machine, run, calls), watch.flag.end <= machine.size
-  claim checker.may_be_set(watch)
-    == (watch.state == :set
-      or (watch.state == :clearing and not machine.are_durable(run, calls, watch.flag.span())))
+  require has_followed(checker, machine, run, calls), snapshot.flag.end <= machine.size
+  claim checker.may_be_set(snapshot)
+    == (snapshot.state == :set
+      or (snapshot.state == :clearing
+        and not machine.are_durable(run, calls, snapshot.flag.span())))
 
   windows_say_what_bytes_lack(checker, machine, run, calls)
 }
@@ -72,7 +80,7 @@ proof fn guard_follows_write(
   require after.has_updated(before, number, bytes, is_clear)
   claim has_followed_guard(after, machine, run, at + 1, number)
 
-  if before.watch(number) is some(was) and after.watch(number) is some(watch) {
+  if before.snapshot(number) is some(was) and after.snapshot(number) is some(snapshot) {
     sets_agree(machine, run[at], bytes, is_clear, was)
     may_be_set_agrees(before, machine, run, at, was)
     rules.what_a_call_unsettles(machine, run, at)
@@ -97,12 +105,15 @@ proof fn guard_follows_other_call(
   require 0 <= at < run.size, every address: Int { not machine.stores(run[at], address) }
   require has_followed(before, machine, run, at), has_followed(after, machine, run, at + 1)
   require has_followed_guard(before, machine, run, at, number)
-  require after.watch(number) == before.watch(number)
-  require (rules.standing(machine, run, at + 1, number) is none) == (before.watch(number) is none)
+  require after.snapshot(number) == before.snapshot(number)
+  require (rules.standing(machine, run, at + 1, number) is none)
+    == (before.snapshot(number) is none)
   claim has_followed_guard(after, machine, run, at + 1, number)
 
   rules.standing_is_sound(machine, run, at, number)
-  if before.watch(number) is some(watch) { may_be_set_agrees(before, machine, run, at, watch) }
+  if before.snapshot(number) is some(snapshot) {
+    may_be_set_agrees(before, machine, run, at, snapshot)
+  }
 }
 
 proof fn verdicts_agree(
@@ -113,21 +124,23 @@ proof fn verdicts_agree(
   bytes: Bounds,
   is_clear: Bool,
   number: Int,
-  watch: Watch,
+  snapshot: GuardSnapshot,
 ) {
   require 0 <= at < run.size, is_write(machine, run[at], bytes, is_clear)
   require has_followed(before, machine, run, at),
     has_followed_guard(before, machine, run, at, number)
-  require before.watch(number) == watch
+  require before.snapshot(number) == snapshot
   claim every address: Int {
-    before.verdict(watch, bytes, is_clear, address)
+    before.verdict(snapshot, bytes, is_clear, address)
       == rules.verdict(machine, run, at, number, address)
   }
 
-  sets_agree(machine, run[at], bytes, is_clear, watch)
+  sets_agree(machine, run[at], bytes, is_clear, snapshot)
   windows_say_what_bytes_lack(before, machine, run, at)
-  prove rules.needs_flush(machine, run, at, watch.flag.span())
-    == any address in watch.flag.start..watch.flag.end { before.window_at(address).needs_flush() }
+  prove rules.needs_flush(machine, run, at, snapshot.flag.span())
+    == any address in snapshot.flag.start..snapshot.flag.end {
+      before.window_at(address).needs_flush()
+    }
 }
 
 proof fn reports_agree(
@@ -147,8 +160,8 @@ proof fn reports_agree(
   claim rules.are_reports(machine, run, at, findings, count)
 
   if count > 0 {
-    if before.watch(count - 1) is some(watch) {
-      verdicts_agree(before, machine, run, at, bytes, is_clear, count - 1, watch)
+    if before.snapshot(count - 1) is some(snapshot) {
+      verdicts_agree(before, machine, run, at, bytes, is_clear, count - 1, snapshot)
     }
 
     prove every cut in 0..findings.size + 1 {
@@ -218,8 +231,8 @@ proof fn follows_declaration(
   claim has_followed_guards(after, machine, run, at + 1)
   claim rules.are_reports(machine, run, at, after.added_since(before), after.declared())
 
-  if after.watch(guard.number) is some(watch) {
-    may_be_set_agrees(after, machine, run, at + 1, watch)
+  if after.snapshot(guard.number) is some(snapshot) {
+    may_be_set_agrees(after, machine, run, at + 1, snapshot)
   }
 
   prove every number: Int {
@@ -246,17 +259,17 @@ proof fn follows_other_call(
   require every number: Int {
     is_dropped = run[at] is :drop_guard(guard)
       and guard.number == number
-      and before.watch(number) is some(watch)
-      and watch.data.span() == guard.data
-      and watch.flag.span() == guard.flag
-    after.watch(number) == if is_dropped { none } else { before.watch(number) }
+      and before.snapshot(number) is some(snapshot)
+      and snapshot.data.span() == guard.data
+      and snapshot.flag.span() == guard.flag
+    after.snapshot(number) == if is_dropped { none } else { before.snapshot(number) }
   }
 
   claim has_followed_guards(after, machine, run, at + 1)
   claim rules.are_reports(machine, run, at, [], after.declared())
 
   prove every number: Int { has_followed_guard(after, machine, run, at + 1, number) } by {
-    if after.watch(number) == before.watch(number) {
+    if after.snapshot(number) == before.snapshot(number) {
       guard_follows_other_call(before, after, machine, run, at, number)
     }
   }

@@ -20,9 +20,9 @@ data GuardRecord { data: Bounds, flag_id: Size, was_set: Bool }
 
 // A standing guard at one moment, put together from its record and its flag. It's what a write is
 // judged by and what the claims speak of, and it's never stored.
-pub data Watch { number: Size, data: Bounds, flag: Bounds, state: FlagState }
+pub data GuardSnapshot { number: Size, data: Bounds, flag: Bounds, state: FlagState }
 
-pub fn Watch.handle(self) -> Guard {
+pub fn GuardSnapshot.handle(self) -> Guard {
   Guard { number: @number, data: @data.span(), flag: @flag.span() }
 }
 
@@ -31,25 +31,31 @@ fn sets_flag(flag: Bounds, bytes: Bounds, is_clear: Bool) -> Bool {
   flag.overlaps(bytes) and not (is_clear and bytes.start <= flag.start and flag.end <= bytes.end)
 }
 
-pub fn Watch.is_set_by(self, bytes: Bounds, is_clear: Bool) -> Bool {
+pub fn GuardSnapshot.is_set_by(self, bytes: Bounds, is_clear: Bool) -> Bool {
   sets_flag(@flag, bytes, is_clear)
 }
 
 // The guard once it has looked at its flag in this memory. That changes nothing that it reports.
-pub spec fn Watch.settled(self, memory: Shadow, now: Epoch) -> Watch {
+pub spec fn GuardSnapshot.settled(self, memory: Shadow, now: Epoch) -> GuardSnapshot {
   if memory.has_closed(@flag, now) {
-    Watch { ..self, state: @state.after(:found_durable) }
+    GuardSnapshot { ..self, state: @state.after(:found_durable) }
   } else {
     self
   }
 }
 
 // The guard after a write to this memory.
-pub spec fn Watch.after(self, bytes: Bounds, is_clear: Bool, memory: Shadow, now: Epoch) -> Watch {
+pub spec fn GuardSnapshot.after(
+  self,
+  bytes: Bounds,
+  is_clear: Bool,
+  memory: Shadow,
+  now: Epoch,
+) -> GuardSnapshot {
   if @is_set_by(bytes, is_clear) {
-    Watch { ..self, state: :set }
+    GuardSnapshot { ..self, state: :set }
   } else if @flag.overlaps(bytes) {
-    Watch { ..self, state: @settled(memory, now).state.after(:clear) }
+    GuardSnapshot { ..self, state: @settled(memory, now).state.after(:clear) }
   } else {
     self
   }
@@ -103,10 +109,10 @@ pub type Guards {
   }
 
 // This is none unless the guard is standing.
-pub spec fn Guards.watch(self, number: Int) -> Watch? {
+pub spec fn Guards.snapshot(self, number: Int) -> GuardSnapshot? {
   GuardRecord { data, flag_id, was_set } = try @standing.get(number)
   flag = try @flags.get(flag_id)
-  Watch { number, data, flag: flag.bytes, state: flag.history.state(number, was_set) }
+  GuardSnapshot { number, data, flag: flag.bytes, state: flag.history.state(number, was_set) }
 }
 
 pub spec fn Guards.is_suspect(self, number: Int) -> Bool {
@@ -116,36 +122,44 @@ pub spec fn Guards.is_suspect(self, number: Int) -> Bool {
 }
 
 pub spec fn Guards.has(self, guard: Guard) -> Bool {
-  @watch(guard.number) is some(watch) and watch.handle() == guard
+  @snapshot(guard.number) is some(snapshot) and snapshot.handle() == guard
 }
 
 pub spec fn Guards.are_inside(self, memory: Shadow) -> Bool {
   every number: Int {
-    if @watch(number) is some(watch) { watch.flag.end <= memory.size }
+    if @snapshot(number) is some(snapshot) { snapshot.flag.end <= memory.size }
   }
 }
 
 // Whether the guard is standing, and is this one but for being settled.
-pub spec fn Guards.is_like(self, number: Int, watch: Watch, memory: Shadow, now: Epoch) -> Bool {
-  @watch(number) is some(was) and (watch == was or watch == was.settled(memory, now))
+pub spec fn Guards.is_like(
+  self,
+  number: Int,
+  snapshot: GuardSnapshot,
+  memory: Shadow,
+  now: Epoch,
+) -> Bool {
+  @snapshot(number) is some(was) and (snapshot == was or snapshot == was.settled(memory, now))
 }
 
 spec fn Guards.is_settled_from(self, before: Guards, memory: Shadow, now: Epoch) -> Bool {
   every number: Int {
-    if @watch(number) is some(watch) {
-      before.is_like(number, watch, memory, now)
+    if @snapshot(number) is some(snapshot) {
+      before.is_like(number, snapshot, memory, now)
     } else {
-      before.watch(number) is none
+      before.snapshot(number) is none
     }
   }
 }
 
 pub spec fn Guards.has_data_in(self, number: Int, bytes: Bounds) -> Bool {
-  @watch(number) is some(watch) and watch.data.overlaps(bytes)
+  @snapshot(number) is some(snapshot) and snapshot.data.overlaps(bytes)
 }
 
 pub spec fn Guards.judges_commit(self, number: Int, bytes: Bounds, is_clear: Bool) -> Bool {
-  @is_suspect(number) and @watch(number) is some(watch) and watch.is_set_by(bytes, is_clear)
+  @is_suspect(number)
+    and @snapshot(number) is some(snapshot)
+    and snapshot.is_set_by(bytes, is_clear)
 }
 
 // Whether these are just the flags that have any of the bytes, each once.
@@ -156,20 +170,20 @@ spec fn Guards.are_flags_in(self, ids: [Int], bytes: Bounds) -> Bool {
 }
 
 pub fn Guards.new() -> Guards {
-  claim result.declared == 0 and every number: Int { result.watch(number) is none }
+  claim result.declared == 0 and every number: Int { result.snapshot(number) is none }
 
   Guards {}
 }
 
 pub fn Guards.is_empty(self) -> Bool { @standing.is_empty() }
 
-fn Guards.get(self, number: Int) -> Watch {
-  proved require @watch(number) is not none
-  claim @watch(number) == result
+fn Guards.get(self, number: Int) -> GuardSnapshot {
+  proved require @snapshot(number) is not none
+  claim @snapshot(number) == result
 
   GuardRecord { data, flag_id, was_set } = @standing[number]
   flag = @flags[flag_id]
-  Watch { number, data, flag: flag.bytes, state: flag.history.state(number, was_set) }
+  GuardSnapshot { number, data, flag: flag.bytes, state: flag.history.state(number, was_set) }
 }
 
 // Follows a write that's about to be made to this memory. It returns the write's *judges* as they
@@ -181,15 +195,15 @@ pub fn Guards.write(
   is_clear: Bool,
   memory: Shadow,
   now: Epoch,
-) -> List<Watch> {
+) -> List<GuardSnapshot> {
   proved require memory.is_sound() and @are_inside(memory) and bytes.end <= memory.size
   claim @declared == old @declared
   claim every number: Int {
-    if (old self).watch(number) is some(was) {
-      @watch(number) == was.after(bytes, is_clear, memory, now)
-        or @watch(number) == was.settled(memory, now).after(bytes, is_clear, memory, now)
+    if (old self).snapshot(number) is some(was) {
+      @snapshot(number) == was.after(bytes, is_clear, memory, now)
+        or @snapshot(number) == was.settled(memory, now).after(bytes, is_clear, memory, now)
     } else {
-      @watch(number) is none
+      @snapshot(number) is none
     }
   }
 
@@ -245,8 +259,8 @@ fn Guards.write_data(edit self, bytes: Bounds, memory: Shadow, now: Epoch) -> Li
 
 fn Guards.suspect(edit self, number: Int, memory: Shadow, now: Epoch) {
   proved require memory.is_sound()
-    and @watch(number) is some(watch)
-    and watch.flag.end <= memory.size
+    and @snapshot(number) is some(snapshot)
+    and snapshot.flag.end <= memory.size
   claim @declared == old @declared and @is_settled_from(old self, memory, now)
   claim every other: Int {
     @is_suspect(other) == ((old self).is_suspect(other) or other == number)
@@ -307,14 +321,15 @@ fn Guards.write_flags(
   claim @declared == old @declared
   claim every number: Int { @is_suspect(number) == (old self).is_suspect(number) }
   claim every number: Int {
-    @watch(number) == (old self).watch(number).map(was => was.after(bytes, is_clear, memory, now))
+    @snapshot(number)
+      == (old self).snapshot(number).map(was => was.after(bytes, is_clear, memory, now))
   }
 
   for _i, id in ids {
     invariant every other: Int { @flags.get(other)?.bytes == (old @flags).get(other)?.bytes }
     invariant every number: Int {
       is_done = @standing.get(number) is some(guard) and ids[.._i].has(guard.flag_id)
-      @watch(number) == (old self).watch(number)
+      @snapshot(number) == (old self).snapshot(number)
         .map(was => if is_done { was.after(bytes, is_clear, memory, now) } else { was })
     }
 
@@ -338,7 +353,7 @@ fn Guards.write_flag(
   claim every number: Int { @is_suspect(number) == (old self).is_suspect(number) }
   claim every number: Int {
     is_own = @standing.get(number) is some(guard) and guard.flag_id == id
-    @watch(number) == (old self).watch(number)
+    @snapshot(number) == (old self).snapshot(number)
       .map(was => if is_own { was.after(bytes, is_clear, memory, now) } else { was })
   }
 
@@ -353,10 +368,10 @@ fn Guards.write_flag(
 
 // Records that a guard's data has been found durable.
 pub fn Guards.acquit(edit self, number: Int) {
-  proved require @watch(number) is not none
+  proved require @snapshot(number) is not none
   claim @declared == old @declared
   claim not @is_suspect(number)
-  claim every other: Int { @watch(other) == (old self).watch(other) }
+  claim every other: Int { @snapshot(other) == (old self).snapshot(other) }
   claim every other: Int {
     other == number or @is_suspect(other) == (old self).is_suspect(other)
   }
@@ -365,14 +380,14 @@ pub fn Guards.acquit(edit self, number: Int) {
 }
 
 // Declares a guard. One that's declared clear has yet to find that its clear is durable.
-pub fn Guards.add(edit self, data: Bounds, flag: Bounds, is_set: Bool) -> Watch {
+pub fn Guards.add(edit self, data: Bounds, flag: Bounds, is_set: Bool) -> GuardSnapshot {
   claim result.number == old @declared and @declared == old @declared + 1
   claim result.data == data
     and result.flag == flag
     and result.state == if is_set { FlagState.set } else { FlagState.clearing }
-  claim @has(result.handle()) and @watch(result.number) == result
+  claim @has(result.handle()) and @snapshot(result.number) == result
   claim every other: Int {
-    other == result.number or @watch(other) == (old self).watch(other)
+    other == result.number or @snapshot(other) == (old self).snapshot(other)
   }
 
   claim every other: Int {
@@ -395,16 +410,16 @@ pub fn Guards.add(edit self, data: Bounds, flag: Bounds, is_set: Bool) -> Watch 
     @flags[flag_id].add_guard(number)
   }
 
-  Watch { number, data, flag, state: if is_set { :set } else { :clearing } }
+  GuardSnapshot { number, data, flag, state: if is_set { :set } else { :clearing } }
 }
 
 // Returns false if the guard isn't standing. Its spans are compared too, since one from another run
 // may have the number of one that is.
 pub fn Guards.remove(edit self, guard: Guard) -> Bool {
   claim result == (old self).has(guard) and @declared == old @declared
-  claim if result { @watch(guard.number) is none } else { identical(self, old self) }
+  claim if result { @snapshot(guard.number) is none } else { identical(self, old self) }
   claim every other: Int {
-    other == guard.number or @watch(other) == (old self).watch(other)
+    other == guard.number or @snapshot(other) == (old self).snapshot(other)
   }
 
   claim every other: Int {
@@ -412,9 +427,9 @@ pub fn Guards.remove(edit self, guard: Guard) -> Bool {
   }
 
   id = @standing.get(guard.number)?.flag_id else return false
-  watch = @get(guard.number)
-  if watch.handle() != guard { return false }
-  @data_index.remove(watch.data, guard.number)
+  snapshot = @get(guard.number)
+  if snapshot.handle() != guard { return false }
+  @data_index.remove(snapshot.data, guard.number)
   @standing.swap_remove(guard.number)
   edit flag = @flags[id]
   flag.guard_count -= 1
@@ -424,8 +439,8 @@ pub fn Guards.remove(edit self, guard: Guard) -> Bool {
     prove @standing.count((_, other) => other.flag_id == id) == 0
     prove every _, other in @standing { other.flag_id != id }
 
-    @flag_index.remove(watch.flag, id)
-    @flag_ids.swap_remove(watch.flag)
+    @flag_index.remove(snapshot.flag, id)
+    @flag_ids.swap_remove(snapshot.flag)
     @flags.swap_remove(id)
   }
 

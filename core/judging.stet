@@ -25,7 +25,7 @@ fn Checker.write_guarded(edit self, bytes: Bounds, is_clear: Bool) {
   spec numbers = judges.map(judge => Int(judge.number))
   risks = judges.map(judge => @risk(judge))
   prove every i, judge in judges {
-    was.watch(judge.number) is some(watch) and risks[i] == was.overwrite_cause(watch)
+    was.snapshot(judge.number) is some(snapshot) and risks[i] == was.overwrite_cause(snapshot)
   }
 
   @record_store(bytes)
@@ -74,16 +74,16 @@ inline fn Checker.record_store(edit self, bytes: Bounds) {
 
 // Says what a store to the guard's data would be reported as, or returns none if its flag is safely
 // clear.
-fn Checker.risk(self, watch: Watch) -> Problem? {
-  proved require watch.flag.end <= @size()
-  claim result == @overwrite_cause(watch)
+fn Checker.risk(self, snapshot: GuardSnapshot) -> Problem? {
+  proved require snapshot.flag.end <= @size()
+  claim result == @overwrite_cause(snapshot)
 
-  match watch.state {
+  match snapshot.state {
     :set => :overwrite_while_set
     :clear => none
     :clearing => {
       var needs_flush = false, is_durable = true
-      Bounds { start, end } = watch.flag
+      Bounds { start, end } = snapshot.flag
       spec var done = start
       @shadow.each(start, end, piece => {
         invariant needs_flush == any address in start..done { @window_at(address).needs_flush() }
@@ -103,8 +103,14 @@ fn Checker.risk(self, watch: Watch) -> Problem? {
 }
 
 // Has one guard judge the store that was just recorded. `risk` is from before that store.
-fn Checker.judge_store(edit self, judge: Watch, bytes: Bounds, is_clear: Bool, risk: Problem?) {
-  proved require @watch(judge.number) is some(current)
+fn Checker.judge_store(
+  edit self,
+  judge: GuardSnapshot,
+  bytes: Bounds,
+  is_clear: Bool,
+  risk: Problem?,
+) {
+  proved require @snapshot(judge.number) is some(current)
     and current.data == judge.data
     and current.flag == judge.flag
   claim @has_judged(old self, judge.number, bytes, is_clear, risk)
@@ -118,6 +124,6 @@ fn Checker.judge_store(edit self, judge: Watch, bytes: Bounds, is_clear: Bool, r
 }
 
 // Reports the guard's data that isn't durable, or else returns true.
-inline fn Checker.judge_commit(edit self, watch: Watch) -> ignorable Bool {
-  @check(watch.data, deadline: @now, flag: watch.flag.span())
+inline fn Checker.judge_commit(edit self, snapshot: GuardSnapshot) -> ignorable Bool {
+  @check(snapshot.data, deadline: @now, flag: snapshot.flag.span())
 }
