@@ -23,31 +23,31 @@ pub spec fn FlagState.after(self, event: FlagEvent) -> FlagState {
   }
 }
 
-// Each field is how many guards had been declared at some event, or 0 if there hasn't been one.
+// Each field counts the guards that saw some event, because they were declared before it. It's 0 if
+// there hasn't been one. A set starts the other three again, since it undoes what they stand for.
 pub data FlagHistory {
-  last_set: Size = 0,
-  // The rest count only what has happened since that set.
-  last_clear: Size = 0,
-  last_found_durable: Size = 0,
-  last_durable_clear: Size = 0,
+  // Those that saw the last set. That overrides whatever they declared.
+  guards_at_set: Size = 0,
+  // Those that saw the last clear. A later guard that's declared set still needs one.
+  guards_at_clear: Size = 0,
+  // Those that saw the flag last found durable. That's all that one which was never set waits for.
+  guards_at_durable: Size = 0,
+  // Those that saw a clear, and then saw the flag found durable. Another clear doesn't undo that.
+  guards_at_durable_clear: Size = 0,
 }
 
 pub spec fn FlagHistory.is_within(self, declared: Int) -> Bool {
-  @last_set <= declared
-    and @last_durable_clear <= @last_clear <= declared
-    and @last_found_durable <= declared
+  @guards_at_set <= declared
+    and @guards_at_durable_clear <= @guards_at_clear <= declared
+    and @guards_at_durable <= declared
 }
 
-// `was_set` is what the guard declared.
+// Returns the state as the guard with this number sees it. `was_set` is what that guard declared.
 pub fn FlagHistory.state(self, number: Int, was_set: Bool) -> FlagState {
-  if was_set or number < @last_set {
-    if number >= @last_clear { return :set }
-    if number < @last_durable_clear { :clear } else { :clearing }
-  } else if number < @last_found_durable {
-    :clear
-  } else {
-    :clearing
-  }
+  needs_clear = was_set or number < @guards_at_set
+  if needs_clear and number >= @guards_at_clear { return :set }
+  guards_safely_clear = if needs_clear { @guards_at_durable_clear } else { @guards_at_durable }
+  if number < guards_safely_clear { :clear } else { :clearing }
 }
 
 pub fn FlagHistory.record(edit self, event: FlagEvent, declared: Size) {
@@ -60,11 +60,11 @@ pub fn FlagHistory.record(edit self, event: FlagEvent, declared: Size) {
   }
 
   match event {
-    :set => self = FlagHistory { last_set: declared }
-    :clear => @last_clear = declared
+    :set => self = FlagHistory { guards_at_set: declared }
+    :clear => @guards_at_clear = declared
     :found_durable => {
-      @last_found_durable = declared
-      @last_durable_clear = @last_clear
+      @guards_at_durable = declared
+      @guards_at_durable_clear = @guards_at_clear
     }
   }
 }
