@@ -17,7 +17,9 @@ import ./core/guards { Guards, GuardSnapshot }
 import ./core/ranges { changes_below }
 import ./core/shadow { Shadow }
 import ./core/span { Bounds, LineSize, is_line_edge, line_of, touches_line }
-import ./core/window { Bound, Epoch, Window, flushed, no_window, not_yet, unflushed, untouched }
+import ./core/window {
+  Bound, Epoch, Window, needing_flush, needing_no_flush, no_window, not_yet, untouched,
+}
 
 pub type Span = span.Span
 pub type Problem = finding.Problem
@@ -91,7 +93,7 @@ pub type Checker {
   // A commit can leave out the guards that aren't suspects, since their data is durable.
   claim every number: Int {
     if @snapshot(number) is some(snapshot) {
-      @guards.is_suspect(number) or @shadow.has_closed(snapshot.data, @now)
+      @guards.is_suspect(number) or @shadow.are_durable_by_byte(snapshot.data, @now)
     }
   }
 

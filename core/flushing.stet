@@ -22,7 +22,7 @@ inline fn Checker.flush_lines(edit self, lines: Bounds) -> List<Fault> {
         == if lines.start <= address < at { window.after_flush(now) } else { window }
     }
 
-    stretch = @shadow.update_next(lines, at, flushed, window => window.after_flush(now))
+    stretch = @shadow.update_next(lines, at, needing_no_flush, window => window.after_flush(now))
     prove every address in at..stretch.bytes.end {
       was.window_at(address).needs_flush() != stretch.was_kept
     }

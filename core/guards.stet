@@ -37,7 +37,7 @@ pub fn GuardSnapshot.is_set_by(self, bytes: Bounds, is_clear: Bool) -> Bool {
 
 // The guard once it has looked at its flag in this memory. That changes nothing that it reports.
 pub spec fn GuardSnapshot.settled(self, memory: Shadow, now: Epoch) -> GuardSnapshot {
-  if memory.has_closed(@flag, now) {
+  if memory.are_durable_by_byte(@flag, now) {
     GuardSnapshot { ..self, state: @state.after(:found_durable) }
   } else {
     self

@@ -69,7 +69,7 @@ inline fn Checker.record_store(edit self, bytes: Bounds) {
 
   @count_step()
   now = @now
-  @shadow.update(bytes, unflushed, window => window.after_store(now))
+  @shadow.update(bytes, needing_flush, window => window.after_store(now))
 }
 
 // Says what a store to the guard's data would be reported as, or returns none if its flag is safely

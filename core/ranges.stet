@@ -48,7 +48,7 @@ pub spec fn is_part_of(piece: Piece, ranges: [Range], size: Int, index: Int) -> 
 }
 
 // The ranges once part of the one at this index has been given the piece's window.
-pub spec fn overwritten(ranges: [Range], size: Int, index: Int, piece: Piece) -> [Range] {
+pub spec fn spliced(ranges: [Range], size: Int, index: Int, piece: Piece) -> [Range] {
   require 0 <= index < ranges.size
 
   ranges_below(ranges, index, piece) + ranges_above(ranges, size, index, piece)
@@ -121,21 +121,16 @@ pub proof fn run_is_in_band(
   if first < stop - 1 { run_is_in_band(ranges, size, band, first, stop - 1, end) }
 }
 
-pub proof fn overwriting_keeps_them_merged(ranges: [Range], size: Int, index: Int, piece: Piece) {
+pub proof fn splicing_keeps_them_merged(ranges: [Range], size: Int, index: Int, piece: Piece) {
   require are_merged(ranges, size), is_part_of(piece, ranges, size, index)
   require piece.window != ranges[index].window
-  claim are_merged(overwritten(ranges, size, index, piece), size)
+  claim are_merged(spliced(ranges, size, index, piece), size)
 }
 
-pub proof fn overwriting_changes_just_the_piece(
-  ranges: [Range],
-  size: Int,
-  index: Int,
-  piece: Piece,
-) {
+pub proof fn splicing_changes_just_the_piece(ranges: [Range], size: Int, index: Int, piece: Piece) {
   require are_merged(ranges, size), is_part_of(piece, ranges, size, index)
   claim every address in 0..size {
-    window_in(overwritten(ranges, size, index, piece), address)
+    window_in(spliced(ranges, size, index, piece), address)
       == if piece.start <= address < piece.end { piece.window } else { window_in(ranges, address) }
   }
 }

@@ -10,7 +10,7 @@
 part shadow_proofs
 
 import ./finding { Fault, add_fault, are_runs, problem_at }
-import ./ranges as flat { Piece, Range, are_merged, end_in, is_part_of, overwritten, window_in }
+import ./ranges as flat { Piece, Range, are_merged, end_in, is_part_of, spliced, window_in }
 import ./span { Bounds }
 import ./window { Band, Epoch, Window, any_window, no_window, untouched }
 
@@ -154,14 +154,15 @@ pub fn Shadow.faults(
   }
 }
 
-pub spec fn Shadow.has_closed(self, bytes: Bounds, now: Epoch) -> Bool {
+// What `are_durable` has to find, said of one byte at a time.
+pub spec fn Shadow.are_durable_by_byte(self, bytes: Bounds, now: Epoch) -> Bool {
   every address in bytes.start..bytes.end { @window_at(address).is_durable(now) }
 }
 
 pub fn Shadow.are_durable(self, bytes: Bounds, now: Epoch) -> Bool {
   require bytes.end <= @size
   proved require @is_sound()
-  claim result == @has_closed(bytes, now)
+  claim result == @are_durable_by_byte(bytes, now)
 
   Bounds { start, end } = bytes
   if start == end { return true }
@@ -407,9 +408,9 @@ fn Shadow.set_piece(edit self, position: Position, piece: Piece) {
   proof neighbors(@blocks, position)
   proof flat.range_has_its_window(@ranges(), @size, index)
   if piece.window == @range(position).window { return }
-  proof flat.overwriting_keeps_them_merged(@ranges(), @size, index, piece)
-  proof flat.overwriting_changes_just_the_piece(@ranges(), @size, index, piece)
-  @overwrite(position, piece)
+  proof flat.splicing_keeps_them_merged(@ranges(), @size, index, piece)
+  proof flat.splicing_changes_just_the_piece(@ranges(), @size, index, piece)
+  @splice(position, piece)
 }
 
 fn Shadow.range(self, position: Position) -> edit Range {
@@ -474,14 +475,15 @@ inline fn find_near<T>(items: [T], guess: Size, address: Size, start_of: fn(T) -
   items.partition_point(item => start_of(item) <= address) - 1
 }
 
-// Gives a different window to all or part of the range at a position.
-fn Shadow.overwrite(edit self, position: Position, piece: Piece) {
+// Puts the piece in place of all or part of the range at a position, whose window is different. It
+// splits that range and merges with its neighbors as needed.
+fn Shadow.splice(edit self, position: Position, piece: Piece) {
   spec index = index_of(old @blocks, position)
   proved require are_sound(@blocks) and has(@blocks, position)
   proved require is_part_of(piece, @ranges(), @size, index)
   proved require are_grouped(@blocks, @group_bands)
   claim are_sound(@blocks) and are_grouped(@blocks, @group_bands) and @size == old @size
-  claim @ranges() == overwritten((old self).ranges(), @size, index, piece)
+  claim @ranges() == spliced((old self).ranges(), @size, index, piece)
 
   spec before = @blocks
   spec was = @ranges()
@@ -526,7 +528,7 @@ fn Shadow.overwrite(edit self, position: Position, piece: Piece) {
     proof one_block_changed(halfway, @blocks, position.block)
   }
 
-  prove @ranges() == overwritten(was, @size, index, piece)
+  prove @ranges() == spliced(was, @size, index, piece)
   @rebalance(position.block)
 }
 

@@ -55,8 +55,10 @@ pub data Band { earliest: Bound, latest: Bound }
 
 pub const any_window = Band { earliest: 0, latest: not_yet }
 pub const no_window = Band { earliest: not_yet, latest: 0 }
-pub const unflushed = Band { earliest: not_yet, latest: not_yet }
-pub const flushed = Band { earliest: 0, latest: not_yet - 1 }
+pub const needing_flush = Band { earliest: not_yet, latest: not_yet }
+
+// These have been flushed since their last store, or were never stored to.
+pub const needing_no_flush = Band { earliest: 0, latest: not_yet - 1 }
 
 pub fn Band.holds(self, window: Window) -> Bool { @earliest <= window.closes <= @latest }
 
@@ -76,7 +78,7 @@ pub fn Window.alike(self, deadline: Epoch, now: Epoch) -> Band {
 
   if @is_durable(deadline) { return Band { earliest: 0, latest: deadline } }
   if @needs_flush() {
-    unflushed
+    needing_flush
   } else if @is_durable(now) {
     Band { earliest: deadline + 1, latest: now }
   } else {
