@@ -378,14 +378,15 @@ pub fn Checker.intervals(self, bytes: Span) -> List<Interval> fails Misuse {
     @has_intervals(result, bytes.at, bytes.end()) and @are_merged(result)
   }
 
-  Bounds { start, end } = @bounds(bytes)
+  bounds = @bounds(bytes)
+  spec start = bounds.start
   var intervals = List<Interval>()
   spec var done = start
-  @shadow.each(start, end, piece => {
+  @shadow.each(bounds, piece => {
     invariant start <= done and @has_intervals(intervals, start, done)
 
     // A piece only ends where the window changes.
-    invariant done == start or done == end or @window_at(done - 1) != @window_at(done)
+    invariant done == start or done == bounds.end or @window_at(done - 1) != @window_at(done)
 
     prove done == piece.start and @shadow.has_piece(piece)
     spec done = piece.end

@@ -7,7 +7,7 @@ fn Checker.check(edit self, bytes: Bounds, deadline: Epoch, flag: Span? = none) 
   proved require bytes.end <= @size()
   claim @has_checked(old self, Span.between(bytes.start, bytes.end), deadline, flag, passed: result)
 
-  faults = @shadow.faults(bytes.start, bytes.end, deadline, @now)
+  faults = @shadow.faults(bytes, deadline, @now)
   @report(faults, flag)
   prove if faults.size > 0 {
     problem_at(faults, faults[faults.size - 1].bytes.at) == faults[faults.size - 1].problem
@@ -27,7 +27,7 @@ fn Checker.first_opening(self, bytes: Bounds) -> Epoch? {
 
   var first = not_yet
   spec var done = bytes.start
-  @shadow.each(bytes.start, bytes.end, piece => {
+  @shadow.each(bytes, piece => {
     invariant first == @opening(bytes.start, done)
 
     prove done == piece.start and bytes.start <= done and @window_at(done) == piece.window

@@ -83,9 +83,9 @@ fn Checker.risk(self, snapshot: GuardSnapshot) -> Problem? {
     :clear => none
     :clearing => {
       var needs_flush = false, is_durable = true
-      Bounds { start, end } = snapshot.flag
+      spec start = snapshot.flag.start
       spec var done = start
-      @shadow.each(start, end, piece => {
+      @shadow.each(snapshot.flag, piece => {
         invariant needs_flush == any address in start..done { @window_at(address).needs_flush() }
         invariant is_durable
           == every address in start..done { @window_at(address).is_durable(@now) }

@@ -86,11 +86,12 @@ pub fn Shadow.range_count(self) -> Size {
   @blocks.sum(block => block.ranges.size)
 }
 
-// Visits the ranges from `start` up to `end` in order, cut to fit.
-pub inline fn Shadow.each(self, start: Size, end: Size, visit: fn(Piece)) {
-  require start <= end <= @size
+// Visits the ranges that hold these bytes in order, cut to fit.
+pub inline fn Shadow.each(self, bytes: Bounds, visit: fn(Piece)) {
+  require bytes.end <= @size
   proved require @is_sound()
 
+  Bounds { start, end } = bytes
   if start == end { return }
   var position = @find(start, near: @recent), at = start
   loop {
@@ -105,36 +106,34 @@ pub inline fn Shadow.each(self, start: Size, end: Size, visit: fn(Piece)) {
   }
 }
 
-// Whether the faults name just the addresses from `start` up to `end` that weren't durable when
-// epoch `deadline` began, each with its problem.
+// Whether the faults name just those of the bytes that weren't durable when epoch `deadline` began,
+// each with its problem.
 pub spec fn Shadow.has_faults(
   self,
   faults: [Fault],
-  start: Int,
-  end: Int,
+  bytes: Bounds,
   deadline: Epoch,
   now: Epoch,
 ) -> Bool {
-  are_runs(faults, 0, end) and every address: Int {
+  are_runs(faults, 0, bytes.end) and every address: Int {
     problem_at(faults, address)
-      == if start <= address < end { @window_at(address).problem(deadline, now) } else { none }
+      == if bytes.start <= address < bytes.end {
+        @window_at(address).problem(deadline, now)
+      } else {
+        none
+      }
   }
 }
 
 // Lists what wasn't durable when epoch `deadline` began. It takes one search for each fault or gap
 // between faults, however many ranges that has.
-pub fn Shadow.faults(
-  edit self,
-  start: Size,
-  end: Size,
-  deadline: Epoch,
-  now: Epoch,
-) -> List<Fault> {
-  require start <= end <= @size
+pub fn Shadow.faults(edit self, bytes: Bounds, deadline: Epoch, now: Epoch) -> List<Fault> {
+  require bytes.end <= @size
   proved require @is_sound()
   claim @is_sound() and @size == old @size and @ranges() == (old self).ranges()
-  claim (old self).has_faults(result, start, end, deadline, now)
+  claim (old self).has_faults(result, bytes, deadline, now)
 
+  Bounds { start, end } = bytes
   var faults = List<Fault>(), at = start
   if start == end { return faults }
   var position = @find(start, near: @recent)
@@ -143,7 +142,7 @@ pub fn Shadow.faults(
   loop {
     decreases end - at
     invariant @holds(position, at) and start <= at < end
-    invariant @has_faults(faults, start, at, deadline, now)
+    invariant @has_faults(faults, Bounds { start, end: at }, deadline, now)
 
     window = @piece_at(position, at, end).window
     until = @run_end(window.alike(deadline, now), position, end)

@@ -8,7 +8,7 @@ fn Shadow.set(edit self, start: Size, end: Size, window: Window) {
 
 fn Shadow.pieces(self, start: Size, end: Size) -> List<Piece> {
   var pieces = List<Piece>()
-  @each(start, end, piece => pieces.push(piece))
+  @each(Bounds { start, end }, piece => pieces.push(piece))
   pieces
 }
 
@@ -79,17 +79,18 @@ test "thousands of ranges collapse into one block when they're overwritten" {
 // The proofs would allow a check to read every block, which makes a long journal's checks
 // quadratic.
 test "a wide check sums up the blocks inside it, and a later one goes by their bands" {
+  everything = Bounds { start: 0, end: 1000 }
   var shadow = Shadow.new(1000)
   for at in 0..1000 by 2 { shadow.set(at, at + 1, window(1)) }
   for block in 0..shadow.blocks.size { shadow.reset_band(block) }
-  expect shadow.faults(0, 1000, deadline: 2, now: 2).is_empty()
+  expect shadow.faults(everything, deadline: 2, now: 2).is_empty()
   inner = shadow.blocks[1..shadow.blocks.size - 1]
   expect inner.size > 1 and inner.all(block => block.band == Band { earliest: 0, latest: 2 })
 
   // This band is true but loose, so reading the ranges again would change it.
   loose = Band { earliest: 0, latest: 9 }
   shadow.blocks[1].band = loose
-  expect shadow.faults(0, 1000, deadline: 9, now: 9).is_empty()
+  expect shadow.faults(everything, deadline: 9, now: 9).is_empty()
   expect shadow.blocks[1].band == loose
 }
 
@@ -132,7 +133,7 @@ test "it agrees with a list that has a window for each address" (seed: u32) {
 
 fn expect_faults(edit shadow: Shadow, plain: [Window], low: Size, high: Size, deadline: Epoch) {
   var found = List<(Int, Problem)>(), expected = List<(Int, Problem)>()
-  for fault in shadow.faults(low, high, deadline, now: 2) {
+  for fault in shadow.faults(Bounds { start: low, end: high }, deadline, now: 2) {
     for at in fault.bytes.at..fault.bytes.at + fault.bytes.size { found.push((at, fault.problem)) }
   }
 
