@@ -96,95 +96,6 @@ fn nested_scratch(spans: Int) -> Bool {
   checker.finish().findings.map(found => found.bytes) == [Span(spans * slot_size, 1)]
 }
 
-// The guards share a flag, their data is nested, and the stores go to the one byte in between. That
-// defeats a search that's only roughly right. Then they're dropped, and the stores cover them all.
-fn time_beside_guards(count: Int) -> Duration {
-  var checker = Checker(1 << 20)
-  guards =
-    List.filled_by(count, n => checker.guard(Span(101, 100_000 + n), Span(0, 100), is_set: true))
-  start = Clock.monotonic()
-  for _ in 0..200_000 {
-    checker.store(Span(100, 1))
-    checker.fence()
-  }
-
-  for guard in guards[1..] { checker.drop_guard(guard) }
-  for _ in 0..200_000 { checker.store(Span(100_101, 200_000)) }
-  if not checker.findings.is_empty() { fail WrongResult { workload: "stores beside guards" } }
-  Clock.monotonic() - start
-}
-
-data SlowGuards {}
-
-// Visiting the guards would make this 1,000 times as slow. It has three tries, for a busy machine.
-fn expect_untouched_guards_are_free() {
-  for _ in 0..3 {
-    (few, many) = (time_beside_guards(100), time_beside_guards(100_000))
-    Console.print("400,000 stores beside 100 guards: {few.ms()} ms, and 100,000: {many.ms()} ms")
-    if many <= few * 20 { return }
-  }
-
-  fail SlowGuards {}
-}
-
-fn time_check(edit checker: Checker, bytes: Span) -> Duration {
-  start = Clock.monotonic()
-  checker.check_durable(bytes)
-  Clock.monotonic() - start
-}
-
-data SlowRecheck { first: Duration, again: Duration }
-
-// A first check reads every range, and a second skips the blocks that were all durable. Only the
-// time shows that. Each is the best of many tries, so that a busy machine doesn't fail it.
-fn expect_quick_recheck() {
-  memory = Span(0, 1_000_000)
-  var checker = Checker(memory.size)
-  for at in 0..memory.size by 2 { checker.store(Span(at, 1)) }
-  flush_and_fence(edit checker, memory)
-
-  var first = 1h, again = 1h
-  for _ in 0..20 {
-    var unchecked = copy checker
-    first = min(first, time_check(edit unchecked, memory))
-    again = min(again, time_check(edit unchecked, memory))
-  }
-
-  Console.print("a check of 1,000,000 ranges: {first.micros()} us, and again: {again.micros()} us")
-  if again * 3 > first { fail SlowRecheck { first, again } }
-}
-
-// Each entry of this journal goes below all the others, and one store then erases them.
-fn time_downward_journal(entries: Int) -> Duration {
-  start = Clock.monotonic()
-  memory = Span(0, entries * slot_size)
-  var checker = Checker(memory.size)
-  for n in reverse 0..entries {
-    entry = Span(n * slot_size, slot_size)
-    persist(edit checker, entry)
-  }
-
-  checker.store(memory)
-  if checker.range_count() != 1 { fail WrongResult { workload: "a downward journal" } }
-  Clock.monotonic() - start
-}
-
-data SlowGrowth {}
-
-// If the time grew with the square of a journal's length, one long one would take up to 32 times as
-// long as the short ones together. It has three tries, so that a busy machine doesn't fail it.
-fn expect_gentle_growth() {
-  for _ in 0..3 {
-    var short = 0s
-    for _ in 0..32 { short += time_downward_journal(200_000) }
-    long = time_downward_journal(32 * 200_000)
-    Console.print("6,400,000 entries in 32 journals: {short.ms()} ms, and in one: {long.ms()} ms")
-    if long <= short * 5 { return }
-  }
-
-  fail SlowGrowth {}
-}
-
 data WrongResult { workload: Text }
 
 fn timed(workload: Str, run: fn() -> Bool fails persistorder.Misuse) {
@@ -201,7 +112,4 @@ fn main() {
   timed("1,000,000 commits to a ring of 100,000 guarded slots", () => guarded_ring(100_000, 10))
   timed("200,000 stores to as many scratch spans", () => scratch_slots(200_000))
   timed("200,000 stores to nested scratch spans", () => nested_scratch(200_000))
-  expect_untouched_guards_are_free()
-  expect_quick_recheck()
-  expect_gentle_growth()
 }

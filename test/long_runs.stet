@@ -1,7 +1,7 @@
 // Long runs whose findings are known exactly. Each should take under a second.
 
 import persistorder { Checker, Report, Span }
-import /tests/helpers { persist }
+import /tests/helpers { expect_same, persist }
 
 const counter = Span(0, 8)
 
@@ -11,7 +11,6 @@ const time_limit = 15s
 fn entry(number: Int) -> Span { Span(64 * number, 64) }
 
 data TooSlow { run: Text, commits_made: Int }
-data WrongResult { found: Text, expected: Text }
 
 // Makes the commits on a new checker. They're numbered from 1.
 fn run(
@@ -30,10 +29,6 @@ fn run(
 
   Console.print("{name}: {(Clock.monotonic() - start).ms()} ms")
   checker
-}
-
-fn expect_same(found: Str, expected: Str) {
-  if found != expected { fail WrongResult { found, expected } }
 }
 
 fn expect_unsafe(report: Report, count: Int, first: [Str], last: [Str]) {

@@ -19,3 +19,10 @@ pub fn outcome(take checker: Checker) -> Text {
   report = checker.finish()
   "{if report.is_safe() { "safe" } else { "unsafe" }}\n{report}"
 }
+
+pub data WrongResult { found: Text, expected: Text }
+
+// This is a script's `expect`.
+pub fn expect_same(found: Str, expected: Str) {
+  if found != expected { fail WrongResult { found, expected } }
+}
