@@ -93,7 +93,7 @@ Neighboring bytes with the same interval share one range of about 35 bytes, so n
 - A store visits the guards whose data it writes, and each flag that it touches, however many guards share that flag. A commit also visits the flag's guards whose data hasn't been found durable since it was last written.
 - Scratch adds nothing to a store's cost. Each different span is kept until `finish`, where it costs about as much as one store.
 
-test/large.stet and test/long_runs.stet gave these times on one core, where a commit is five to nine operations:
+test/timed_workloads.stet gave these times on one core, where a commit is five to nine operations:
 
 | Workload | Ranges | Time |
 |-|-:|-:|
@@ -144,7 +144,7 @@ Where the proofs stop:
 
 Printed text, speed and releasing a program that imports the package are only tested. slow/importer.sh proves and releases two new projects, one of which is the example above. It takes about six minutes, so `stet test --scripts` leaves it out. **Run it after changing the code or its proofs,** since it can fail when the package's own proof passes.
 
-test/long_runs.stet allows each of its runs 15 s. test/time_comparisons.stet tries about 200 kinds of firmware, right and wrong, and requires each commit to take at most five times as long in a run that's 16 times as long. There, one test requires a repeated check of durable memory to take at most a third as long as the first. Another requires a long journal to take at most five times as long for each entry as a short one. A third requires stores beside 100,000 guards to take at most 20 times as long as beside 100.
+test/timed_workloads.stet allows five of its runs 15 s each. test/time_comparisons.stet tries about 200 kinds of firmware, right and wrong, and requires each commit to take at most five times as long in a run that's 16 times as long. There, one test requires a repeated check of durable memory to take at most a third as long as the first. Another requires a long journal to take at most five times as long for each entry as a short one. A third requires stores beside 100,000 guards to take at most 20 times as long as beside 100.
 
 The tests also check the proved rules in two independent ways:
 - Random runs are compared with a plain version, which reads the whole history again for each byte. Some have over 500 ranges, and in others guards come and go, many share a flag, or scratch is declared.
