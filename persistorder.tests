@@ -191,7 +191,7 @@ test order_problem {
 
 fn is_called_safe(steps: Str) -> Bool { run_steps(steps).finish().is_safe() }
 
-// These verdicts depend on how the open questions in NOTES.md are answered.
+// `check_order` judges just one commit, so these verdicts depend on when it's called.
 test is_called_safe {
   // A flag that was durable before its data is only judged if it's checked before its next store.
   "DFdf|?Ff|?"     => false

@@ -256,11 +256,6 @@ pub proof fn reports_are_unsafe(
   }
 }
 
-pub proof fn unsafe_parts(findings: [Finding], cut: Int) {
-  require 0 <= cut <= findings.size
-  claim has_unsafe(findings) == (has_unsafe(findings[..cut]) or has_unsafe(findings[cut..]))
-}
-
 pub spec fn any_objects(machine: Machine, run: [Call], at: Int) -> Bool {
   require 0 <= at < run.size
 

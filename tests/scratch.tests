@@ -76,7 +76,7 @@ test "scratch may be all of the largest memory but its first byte" {
   expect outcome(checker) == "unsafe\nstep 1 (end of run): missing flush of 1 byte at 0"
 }
 
-// The rest depend on how the open question in NOTES.md is answered.
+// Checks and guards judge scratch like any other bytes, or they could pass a commit that tears.
 
 test "a guard still reports data that's scratch, whichever was declared first" {
   var checker = Checker(4096)
