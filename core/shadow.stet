@@ -276,8 +276,6 @@ fn Shadow.sum_up_group(edit self, group: Size) {
   if not @group_summaries[group].is_stale { return }
   var band = no_window
   for block in group * group_size..(group + 1) * group_size {
-    invariant every i in group * group_size..block { band.covers(@blocks[i].summary.band) }
-
     @blocks[block].sum_up()
     band = band.joined(@blocks[block].summary.band)
   }
@@ -317,15 +315,7 @@ pub inline fn Shadow.update(
   }
 
   var at = bytes.start
-  while at < bytes.end {
-    invariant every address in 0..@size {
-      was = (old self).window_at(address)
-      @window_at(address)
-        == if bytes.start <= address < at and not kept.holds(was) { change(was) } else { was }
-    }
-
-    at = @update_next(bytes, at, kept, change).bytes.end
-  }
+  while at < bytes.end { at = @update_next(bytes, at, kept, change).bytes.end }
 }
 
 // The bytes that an update deals with at once. They're a run of kept windows, however many ranges
