@@ -12,16 +12,20 @@ part shadow_proofs
 import ./finding { Fault, add_fault, are_runs, problem_at }
 import ./ranges as flat { Piece, Range, are_merged, end_in, is_part_of, spliced, window_in }
 import ./span { Bounds }
-import ./window { Band, Epoch, Window, any_window, no_window, untouched }
+import ./window { Band, Epoch, Window, no_window, untouched }
 
-// What's known of the windows in a block or a group. The band always holds them all. A change makes
-// the summary stale, and widens its band to any window until it's summed up again.
-data Summary { band: Band, is_stale: Bool = false }
-
-const stale = Summary { band: any_window, is_stale: true }
+// The band of a block or a group that has changed since it was last summed up. It's wider than any
+// windows could make it, so it still holds them all and no real summary equals it. A `none` or a
+// Bool would make each block a word longer, and so slower to move.
+const stale = Band { earliest: Int.min_value(), latest: Int.max_value() }
 
 // A block is never empty. `start` repeats its first range's, so a search needn't look inside.
-data Block { start: Size, ranges: List<Range>, summary: Summary = stale }
+data Block {
+  start: Size,
+  ranges: List<Range>,
+  // This holds every window here. A change makes it stale, and it's summed up when that's needed.
+  band: Band = stale,
+}
 
 data Position { block: Size, index: Size }
 
@@ -36,8 +40,8 @@ pub type Shadow {
   // quarter as many.
   block_limit: BlockLimit,
   blocks: List<Block>,
-  // Each one's band covers those of its group's blocks. The later groups may have none yet.
-  group_summaries: List<Summary> = [],
+  // Each covers the bands of its group's blocks. The later groups may have none yet.
+  group_bands: List<Band> = [],
   // Where the last update was, and so probably the next. It may be out of date.
   recent: Position = Position { block: 0, index: 0 },
 }
@@ -59,7 +63,7 @@ pub spec fn Shadow.has_piece(self, piece: Piece) -> Bool {
 
 // Each public method relies on this, and keeps it true. The private ones break it for a while.
 pub spec fn Shadow.is_sound(self) -> Bool {
-  are_merged(@ranges(), @size) and are_sound(@blocks) and are_grouped(@blocks, @group_summaries)
+  are_merged(@ranges(), @size) and are_sound(@blocks) and are_grouped(@blocks, @group_bands)
 }
 
 spec fn Block.is_sound(self) -> Bool {
@@ -67,7 +71,7 @@ spec fn Block.is_sound(self) -> Bool {
 }
 
 spec fn Block.fits_band(self) -> Bool {
-  every range in @ranges { @summary.band.holds(range.window) }
+  every range in @ranges { @band.holds(range.window) }
 }
 
 pub fn Shadow.new(size: Size, block_limit: BlockLimit = 126) -> Shadow {
@@ -190,7 +194,7 @@ fn Shadow.run_end(self, band: Band, from: Position, end: Size) -> Size {
     invariant flat.is_run(@ranges(), band, index, stop, end)
 
     proof block_in_list(@blocks, block)
-    if @group_summaries.get(block / group_size) is some(known) and band.covers(known.band) {
+    if @group_bands.get(block / group_size) is some(known) and band.covers(known) {
       next = (block / group_size + 1) * group_size
       proof blocks_are_in_band(@blocks, band, block, min(next, @blocks.size))
       proof blocks_are_in_band(@blocks, band, block + 1, min(next, @blocks.size))
@@ -228,7 +232,7 @@ fn Block.first_outside(self, band: Band, first: Size, end: Size) -> Size? {
     first <= i < @ranges.size and @ranges[i].start < end and not band.holds(@ranges[i].window)
   }
 
-  if band.covers(@summary.band) { return none }
+  if band.covers(@band) { return none }
   for index in first..@ranges.size {
     range = @ranges[index]
     if range.start >= end { return none }
@@ -268,33 +272,33 @@ fn Shadow.starts_by(self, block: Size, address: Size) -> Bool {
 }
 
 fn Shadow.sum_up_group(edit self, group: Size) {
-  proved require are_sound(@blocks) and are_grouped(@blocks, @group_summaries)
+  proved require are_sound(@blocks) and are_grouped(@blocks, @group_bands)
   proved require (group + 1) * group_size <= @blocks.size
   claim @differs_only_in_bands(old self)
 
-  @group_summaries.grow_to(group + 1, stale)
-  if not @group_summaries[group].is_stale { return }
+  @group_bands.grow_to(group + 1, stale)
+  if @group_bands[group] != stale { return }
   var band = no_window
   for block in group * group_size..(group + 1) * group_size {
     @blocks[block].sum_up()
-    band = band.joined(@blocks[block].summary.band)
+    band = band.joined(@blocks[block].band)
   }
 
-  @group_summaries[group] = Summary { band }
+  @group_bands[group] = band
 }
 
 fn Block.sum_up(edit self) {
   proved require @is_sound()
   claim @is_sound() and @ranges == old @ranges and @start == old @start
-  claim (old @summary.band).covers(@summary.band)
+  claim (old @band).covers(@band)
 
-  if not @summary.is_stale { return }
+  if @band != stale { return }
   var band = no_window
   for range in @ranges {
     band = band.joined(Band { earliest: range.window.closes, latest: range.window.closes })
   }
 
-  @summary = Summary { band }
+  @band = band
 }
 
 // Gives each of the bytes the window that `change` returns for its old one, unless that's in the
@@ -471,8 +475,8 @@ fn Shadow.splice(edit self, position: Position, piece: Piece) {
   spec index = index_of(old @blocks, position)
   proved require are_sound(@blocks) and has(@blocks, position)
   proved require is_part_of(piece, @ranges(), @size, index)
-  proved require are_grouped(@blocks, @group_summaries)
-  claim are_sound(@blocks) and are_grouped(@blocks, @group_summaries) and @size == old @size
+  proved require are_grouped(@blocks, @group_bands)
+  claim are_sound(@blocks) and are_grouped(@blocks, @group_bands) and @size == old @size
   claim @ranges() == spliced((old self).ranges(), @size, index, piece)
 
   spec before = @blocks
@@ -506,7 +510,7 @@ fn Shadow.splice(edit self, position: Position, piece: Piece) {
   }
 
   prove index_of(@blocks, position) == index and has(@blocks, position) and are_sound(@blocks)
-  prove @blocks[position.block].summary == stale
+  prove @blocks[position.block].band == stale
   prove @ranges() == was[..index + 1] + flat.ranges_above(was, @size, index, piece)
   spec halfway = @blocks
   if has_head {
@@ -525,12 +529,12 @@ fn Shadow.splice(edit self, position: Position, piece: Piece) {
 fn Shadow.make_stale(edit self, block: Size) {
   proved require block < @blocks.size
 
-  @blocks[block].summary = stale
-  if edit @group_summaries.get(block / group_size) is some(summary) { summary = stale }
+  @blocks[block].band = stale
+  if edit @group_bands.get(block / group_size) is some(band) { band = stale }
 }
 
 // Adding or removing a block here moves the later ones between groups.
-fn Shadow.regroup_from(edit self, block: Size) { @group_summaries.truncate(block / group_size) }
+fn Shadow.regroup_from(edit self, block: Size) { @group_bands.truncate(block / group_size) }
 
 fn Shadow.insert_after(edit self, position: Position, range: Range) {
   spec was = flattened(old @blocks)
@@ -570,7 +574,7 @@ fn Shadow.rebalance(edit self, block: Size) {
     each.is_sound() or (i == block and each.ranges.size == 0)
   }
 
-  claim if are_grouped(old @blocks, old @group_summaries) { are_grouped(@blocks, @group_summaries) }
+  claim if are_grouped(old @blocks, old @group_bands) { are_grouped(@blocks, @group_bands) }
   claim are_sound(@blocks) and @ranges() == (old self).ranges() and @size == old @size
   claim block <= @blocks.size and @blocks[..block] == (old @blocks)[..block]
 
@@ -582,7 +586,7 @@ fn Shadow.rebalance(edit self, block: Size) {
       edit joined = @blocks[block]
       joined.ranges.append(next.ranges)
       joined.start = joined.ranges[0].start
-      joined.summary = stale
+      joined.band = stale
       proof joining_keeps_the_ranges(given, @blocks, block)
     } else if @blocks[block].ranges.is_empty() {
       @blocks.remove(block)

@@ -48,12 +48,8 @@ fn expect_sound_blocks(shadow: Shadow) {
 
     // A loose band would give right answers, but its block might be read by every search.
     closes = block.ranges.map(range => range.window.closes)
-    Summary { band, is_stale } = block.summary
-    expect if is_stale {
-      band == any_window
-    } else {
-      closes.min() == band.earliest and closes.max() == band.latest
-    }
+    expect block.band == stale
+      or (closes.min() == block.band.earliest and closes.max() == block.band.latest)
   }
 }
 
@@ -89,14 +85,13 @@ test "a wide check sums up the blocks inside it, and a later one goes by their b
   for block in 0..shadow.blocks.size { shadow.make_stale(block) }
   expect shadow.faults(everything, deadline: 2, now: 2).is_empty()
   inner = shadow.blocks[1..shadow.blocks.size - 1]
-  expect inner.size > 1
-    and inner.all(block => block.summary.band == Band { earliest: 0, latest: 2 })
+  expect inner.size > 1 and inner.all(block => block.band == Band { earliest: 0, latest: 2 })
 
   // This band is true but loose, so reading the ranges again would change it.
   loose = Band { earliest: 0, latest: 9 }
-  shadow.blocks[1].summary.band = loose
+  shadow.blocks[1].band = loose
   expect shadow.faults(everything, deadline: 9, now: 9).is_empty()
-  expect shadow.blocks[1].summary.band == loose
+  expect shadow.blocks[1].band == loose
 }
 
 // The blocks are tiny and the windows few, so ranges often merge across a block's edge.
@@ -158,9 +153,7 @@ test "a search finds a change among thousands of ranges that are alike" (seed: u
   var plain = List.filled_by(size, at => Window { opens: at, closes: usual })
   for at in 0..size { shadow.set(at, at + 1, plain[at]) }
   expect_faults(edit shadow, plain, 0, size, deadline: 1)
-  expect shadow.group_summaries.count(
-    group => group.band == Band { earliest: usual, latest: usual }
-  ) > 4
+  expect shadow.group_bands.count(band => band == Band { earliest: usual, latest: usual }) > 4
 
   for _ in 0..20 {
     start = rng.below(size)

@@ -7,16 +7,16 @@ spec fn are_sound(blocks: [Block]) -> Bool {
 }
 
 // Whether each group's band covers those of its blocks.
-spec fn are_grouped(blocks: [Block], groups: [Summary]) -> Bool {
-  every i in 0..min(blocks.size, groups.size * group_size) {
-    groups[i / group_size].band.covers(blocks[i].summary.band)
+spec fn are_grouped(blocks: [Block], bands: [Band]) -> Bool {
+  every i in 0..min(blocks.size, bands.size * group_size) {
+    bands[i / group_size].covers(blocks[i].band)
   }
 }
 
 // Whether its blocks and bands are sound, and each block has the ranges that it had before.
 spec fn Shadow.differs_only_in_bands(self, before: Shadow) -> Bool {
   are_sound(@blocks)
-    and are_grouped(@blocks, @group_summaries)
+    and are_grouped(@blocks, @group_bands)
     and @size == before.size
     and have_same_ranges(before.blocks, @blocks)
 }
@@ -121,7 +121,7 @@ proof fn block_in_list(blocks: [Block], block: Int) {
 // A band that covers those of the blocks from `low` up to `high` holds all of their windows.
 proof fn blocks_are_in_band(blocks: [Block], band: Band, low: Int, high: Int) {
   require are_sound(blocks), 0 <= low <= high <= blocks.size
-  require every i in low..high { band.covers(blocks[i].summary.band) }
+  require every i in low..high { band.covers(blocks[i].band) }
 
   spec first = flattened(blocks[..low]).size
   spec stop = flattened(blocks[..high]).size

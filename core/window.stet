@@ -51,9 +51,8 @@ pub fn Window.problem(self, deadline: Epoch, now: Epoch) -> Problem? {
 }
 
 // All the windows that close from `earliest` to `latest`, with both included.
-pub data Band { earliest: Bound, latest: Bound }
+pub data Band { earliest: Int, latest: Int }
 
-pub const any_window = Band { earliest: 0, latest: not_yet }
 pub const no_window = Band { earliest: not_yet, latest: 0 }
 pub const needing_flush = Band { earliest: not_yet, latest: not_yet }
 
