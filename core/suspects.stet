@@ -1,12 +1,15 @@
 // The numbers of one flag's suspects, as a set.
 //
 // A flag seldom has more than one suspect at a time. So one is kept in place, where it costs no
-// allocation and no hashing.
+// allocation and no hashing. The set of the others is only made once it's needed, which keeps each
+// flag small.
 
-pub type Suspects { one: Size? = none, others: Set<Int> = Set() }
-  claim if @one is some(number) { not @others.has(number) }
+pub type Suspects { one: Size? = none, others: Box<Set<Int>>? = none }
+  claim if @one is some(number) { not (@others is some(others) and others.value.has(number)) }
 
-pub spec fn Suspects.has(self, number: Int) -> Bool { @one == number or @others.has(number) }
+pub spec fn Suspects.has(self, number: Int) -> Bool {
+  @one == number or (@others is some(others) and others.value.has(number))
+}
 
 pub fn Suspects.new() -> Suspects {
   claim every number: Int { not result.has(number) }
@@ -17,17 +20,24 @@ pub fn Suspects.new() -> Suspects {
 pub fn Suspects.add(edit self, number: Size) {
   claim every other: Int { @has(other) == ((old self).has(other) or other == number) }
 
-  if @one is none and @others.is_empty() {
+  if @one == number { return }
+  if @one is none and (@others is not some(others) or others.value.is_empty()) {
     @one = number
-  } else if @one != number {
-    @others.add(number)
+  } else if edit @others is some(others) {
+    others.value.add(number)
+  } else {
+    @others = Box.of(Set<Int>.of([number]))
   }
 }
 
 pub fn Suspects.remove(edit self, number: Int) {
   claim every other: Int { @has(other) == ((old self).has(other) and other != number) }
 
-  if @one == number { @one = none } else { @others.swap_remove(number) }
+  if @one == number {
+    @one = none
+  } else if edit @others is some(others) {
+    others.value.swap_remove(number)
+  }
 }
 
 // Adds each suspect to the list, in no particular order.
@@ -37,5 +47,6 @@ pub fn Suspects.add_to(self, edit numbers: List<Int>) {
   }
 
   if @one is some(number) { numbers.push(number) }
-  for number in @others { numbers.push(number) }
+  others = @others else return
+  for number in others.value { numbers.push(number) }
 }

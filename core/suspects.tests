@@ -25,7 +25,7 @@ test "one suspect at a time never needs the set" {
   var suspects = Suspects()
   for number in 0..3 {
     for _ in 0..2 { suspects.add(number) }
-    expect suspects.others.is_empty()
+    expect suspects.others is none
     suspects.remove(number)
   }
 }
