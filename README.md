@@ -125,7 +125,7 @@ The checker knows only what you tell it. It can't tell whether you recorded all 
 
 **A long run can fill memory, or be slow:**
 - Each check reports its faults again, even if an earlier one did. So repeated wide checks can fill memory with findings.
-- Wide calls and scattered stores slow down gradually as the ranges multiply.
+- Wide calls and scattered stores slow down gradually as the ranges multiply. So do the commits under a guard on a large table, since each checks all of its data.
 - `intervals` reads every range in its span, and `range_count` takes longer the more ranges there are. `check_order` reads every range of its flag, and so does a guard whose clear isn't durable yet.
 - `is_durable` is quick over a growing journal, but reads the ranges that have been rewritten since a check last covered them.
 - Flushing a buffer and storing it again with no fence between changes every range in it, and merges none.
